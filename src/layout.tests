@@ -1,0 +1,27 @@
+test "a drawing says where the switches are" {
+  layout = Layout.parse("x x . .\r\n\n  . . . .\n.X.x\n")
+  expect layout.switches == [0b0011, 0, 0b1010]
+  expect layout.used_rows == 0b101 and layout.used_columns == 0b1011
+  expect layout.has(Key { row: 2, column: 3 })
+  expect not layout.has(Key { row: 2, column: 0 }) and not layout.has(Key { row: 3, column: 0 })
+}
+
+test "a bad drawing is refused, with the place" {
+  expect Layout.parse(each("", "..\n..")) fails :no_keys
+  expect Layout.parse(each("xx\nx", "xx\nxxx")) fails :uneven_row(1)
+  expect Layout.parse(each("xxx\nx.o", "xxx\nx.é")) fails :unknown_mark(Key { row: 1, column: 2 })
+}
+
+test "a grid can be 64 by 64, and no larger" {
+  layout = Layout.parse("{"x".repeat(64)}\n".repeat(64))
+  expect layout.used_rows == u64.max_value() and layout.used_columns == u64.max_value()
+  expect Layout.parse("x\n".repeat(65)) fails :too_many_rows
+  expect Layout.parse("x".repeat(65)) fails :too_many_columns(0)
+  expect Layout.from_masks(List.filled(65, u64(1))) fails :too_many_rows
+}
+
+test "a drawing of some masks reads back as those masks" (rows: [u64; 3]) {
+  if rows.all(row => row == 0) { return }
+  lines = rows.map(row => row.reverse_bits().to_radix(2, 64).replace("1", "x").replace("0", "."))
+  expect Layout.parse(lines.join("\n")).switches == rows[..]
+}

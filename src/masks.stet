@@ -1,0 +1,11 @@
+// Sets of rows or columns, kept as the bits of one word. Bit 0 is the first row or column.
+
+// The number of bits in a mask, and so the most rows or columns that a grid can have.
+pub const max_lines = 64
+
+// The number of a row or a column.
+pub type Line = Int where 0 <= it < max_lines
+
+pub fn only(line: Line) -> u64 { u64(1) << line }
+
+pub fn has(mask: u64, line: Line) -> Bool { ((mask >> line) & 1) == 1 }
