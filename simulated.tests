@@ -1,0 +1,60 @@
+fn grid_holding(drawing: Str, keys: [(Int, Int)]) -> SimulatedGrid {
+  var grid = SimulatedGrid.new(Layout.parse(drawing))
+  for (row, column) in keys { grid.hold(Key { row, column }, 0s, 1s) }
+  grid
+}
+
+fn read_rows(rows: u64) -> u64 {
+  Grid.drive(rows)
+  Grid.read()
+}
+
+test "three corners of a rectangle make the fourth read closed" {
+  with Grid = grid_holding("xxx \n xxx \n xxx", [(0, 0), (0, 1), (1, 0), (2, 2)]) {
+    expect read_rows(0b001) == 0b011 and read_rows(0b010) == 0b011 and read_rows(0b100) == 0b100
+    expect read_rows(0) == 0 and read_rows(0b111) == 0b111
+    _ = Grid.pause_until(1s)
+    expect read_rows(0b111) == 0
+  }
+}
+
+test "current follows a chain of any length" {
+  with Grid = grid_holding("..xx \n .xx. \n xx.. \n x...", [
+    (3, 0),
+    (2, 0),
+    (2, 1),
+    (1, 1),
+    (1, 2),
+    (0, 2),
+    (0, 3),
+  ]) {
+    expect read_rows(0b1000) == 0b1111
+  }
+}
+
+test "a contact chatters for its bounce time, and no longer" {
+  var grid = SimulatedGrid.new(Layout.parse("x"), seed: each(u64(0), 1, 2))
+  grid.hold(Key { row: 0, column: 0 }, 1ms, 10ms, bounce: 3ms)
+  var changes = List<Duration>(), level: u64 = 0
+  with Grid = edit grid {
+    Grid.drive(1)
+    while Grid.now() < 20ms {
+      now = Grid.now()
+      if replace(edit level, Grid.read()) != level { changes.push(now) }
+      if 4ms <= now < 10ms { expect level == 1 }
+    }
+  }
+
+  expect level == 0 and changes.size > 10
+  expect changes.all(at => 1ms <= at <= 4ms or 10ms <= at <= 13ms)
+}
+
+test "a change that's scripted for the past happens at once, and time doesn't go back" {
+  var grid = grid_holding("xx", [(0, 0)])
+  with Grid = edit grid { _ = Grid.pause_until(2s) }
+  grid.set_contact(Key { row: 0, column: 1 }, true, 1ms)
+  with Grid = edit grid {
+    _ = Grid.pause_until(0s)
+    expect Grid.now() == 2s and read_rows(1) == 0b10
+  }
+}
