@@ -9,3 +9,13 @@ pub type Line = Int where 0 <= it < max_lines
 pub fn only(line: Line) -> u64 { u64(1) << line }
 
 pub fn has(mask: u64, line: Line) -> Bool { ((mask >> line) & 1) == 1 }
+
+pub fn has_several(mask: u64) -> Bool { without_first(mask) != 0 }
+
+pub fn first(mask: u64) -> Line {
+  require mask != 0
+
+  mask.trailing_zeros()
+}
+
+pub fn without_first(mask: u64) -> u64 { mask & (mask -% 1) }
