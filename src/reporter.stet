@@ -1,0 +1,62 @@
+// Keeps track of what the caller has been told. A press or a release only comes from flipping a
+// key's bit in `down`, so the two have to alternate.
+import ./layout { Key }
+import ./masks { Line }
+
+pub type Event = press(Key) | release(Key)
+
+// Each list has a mask of columns for each row.
+pub type Reporter {
+  // The keys whose press has been reported, and whose release hasn't.
+  pub readonly down: List<u64>,
+
+  // The keys that have changed, and whose events haven't been taken yet.
+  pub readonly due: List<u64>,
+  pub readonly has_due: Bool = false,
+}
+
+pub fn Reporter.new(rows: Size) -> Reporter {
+  Reporter { down: List.filled(rows, u64(0)), due: List.filled(rows, u64(0)) }
+}
+
+// Queues a release for each of these keys that's down, and a press for each that isn't.
+pub fn Reporter.queue(edit self, row: Line, keys: u64) {
+  require row < @due.size
+
+  @due[row] |= keys
+  if keys != 0 { @has_due = true }
+}
+
+// Queues a release for every key that's down, and drops the presses that haven't been taken.
+pub fn Reporter.release_all(edit self) {
+  @due[..].copy_from(@down)
+  @has_due = @due.any(keys => keys != 0)
+}
+
+// Releases come first, so that the caller never has more keys down than the user does.
+pub fn Reporter.next(edit self) -> Event? {
+  if not @has_due { return none }
+  if @first_due(is_down: true) is some(key) {
+    @flip(key)
+    return :release(key)
+  }
+
+  key = try @first_due(is_down: false)
+  @flip(key)
+  :press(key)
+}
+
+fn Reporter.first_due(self, is_down: Bool) -> Key? {
+  for row, due in @due {
+    keys = due & if is_down { @down[row] } else { ~@down[row] }
+    if keys != 0 { return Key { row, column: masks.first(keys) } }
+  }
+
+  none
+}
+
+fn Reporter.flip(edit self, key: Key) {
+  @down[key.row] ^= masks.only(key.column)
+  @due[key.row] &= ~masks.only(key.column)
+  @has_due = @due.any(keys => keys != 0)
+}
