@@ -1,17 +1,22 @@
 // A scanner for a keyboard whose switches are wired in rows and columns, with no diodes.
+//
+// Provide the Grid port, make a Scanner, and call `poll` in a loop.
 
 pub module
 
 must only panic explicitly
 
+import ./src/debounce { Debouncer, Span }
+import ./src/ghosts
 import ./src/layout
 import ./src/masks
+import ./src/reporter { Reporter }
 
-pub type Line = masks.Line
-
+pub type Event = reporter.Event
 pub type Key = layout.Key
 pub type Layout = layout.Layout
 pub type LayoutError = layout.LayoutError
+pub type Line = masks.Line
 
 // The pins and the timer of a keyboard. In a mask, bit 0 is the first row or column, and a set bit
 // means "active", whichever voltage that is on the board.
@@ -27,4 +32,134 @@ pub port Grid {
 
   // Returns when `now` has reached this time, which it may have already.
   pause_until(time: Duration) within forever -> done
+}
+
+pub type Delay = Duration where it >= 0s
+
+pub data Timing {
+  scan_every: Delay = 1ms,
+
+  // How long a key has to read the same before it's pressed or released.
+  debounce: Delay = 5ms,
+}
+
+pub type Scanner {
+  layout: Layout,
+  timing: Timing,
+
+  // For each row, the columns that read closed in the last scan, and the keys among them that can't
+  // be ghosts.
+  readings: List<u64>,
+  certain: List<u64>,
+  is_any_closed: Bool = false,
+
+  debouncers: List<Debouncer>,
+  is_settling: Bool = false,
+  reporter: Reporter,
+  next_scan: Duration = 0s,
+}
+
+pub fn Scanner.new(layout: Layout, timing: Timing = Timing {}) -> Scanner {
+  rows = layout.switches.size
+  Scanner {
+    layout,
+    timing,
+    readings: List.filled(rows, u64(0)),
+    certain: List.filled(rows, u64(0)),
+    debouncers: List.filled(rows, Debouncer.new()),
+    reporter: Reporter.new(rows),
+  }
+}
+
+// Returns the next event. If there isn't one ready, it waits and scans once, and returns none if
+// that finds nothing new. It fails if the wait is canceled or breaks, and can be called again.
+pub fn Scanner.poll(edit self) -> Event? fails NoAnswer uses Grid {
+  if @next_event() is some(event) { return event }
+  @wait()
+  @scan()
+  @next_event()
+}
+
+// Waits until the next scan is due. It returns at once if there's a press or a release to take.
+pub fn Scanner.wait(self) fails NoAnswer uses Grid {
+  if @reporter.has_due { return }
+  :done = Grid.pause_until(@next_scan) else fail NoAnswer {}
+}
+
+// Reads the grid once, for a caller that keeps its own schedule. It does nothing until the last
+// scan's presses and releases have been taken, so that none of them can be overwritten.
+pub fn Scanner.scan(edit self) uses Grid {
+  if @reporter.has_due { return }
+  start = Grid.now()
+  @next_scan = start + @timing.scan_every
+
+  // Most scans find what the last one did, and have nothing more to do.
+  has_changed = @read_grid()
+  if has_changed { @find_certain() }
+  if has_changed or @is_settling { @settle(Span { start, end: Grid.now() }) }
+}
+
+// Takes one of the events that the last scan found. It doesn't touch the grid.
+pub fn Scanner.next_event(edit self) -> Event? { @reporter.next() }
+
+// Queues a release for every key that's down. Call it before you stop, and take the events. If you
+// scan again, a key that's still held is pressed anew.
+pub fn Scanner.release_all(edit self) {
+  @reporter.release_all()
+  @debouncers.fill(Debouncer.new())
+  @is_settling = true
+}
+
+// Whether you've been given this key's press, and not yet its release.
+pub fn Scanner.is_down(self, key: Key) -> Bool { layout.includes(@reporter.down, key) }
+
+// Whether this key read closed in the last scan, but isn't being pressed because it could be a
+// ghost.
+pub fn Scanner.is_held_back(self, key: Key) -> Bool {
+  @layout.has(key)
+    and layout.includes(@readings, key)
+    and not layout.includes(@certain, key)
+    and not @is_down(key)
+}
+
+// Returns whether any row reads differently from last time.
+fn Scanner.read_grid(edit self) -> Bool {
+  // If every switch was open, one read of all the rows together shows whether they still are.
+  if not @is_any_closed and read_rows(@layout, @layout.used_rows) == 0 { return false }
+  var changes: u64 = 0, closed: u64 = 0
+  for row, switches in @layout.switches {
+    if switches == 0 { continue }
+    reading = read_rows(@layout, masks.only(row))
+    changes |= reading ^ @readings[row]
+    closed |= reading
+    @readings[row] = reading
+  }
+
+  @is_any_closed = closed != 0
+  changes != 0
+}
+
+fn read_rows(map: Layout, rows: u64) -> u64 {
+  Grid.drive(rows)
+  Grid.read() & map.used_columns
+}
+
+fn Scanner.find_certain(edit self) {
+  for row in 0..@certain.size {
+    @certain[row] = ghosts.certain_keys(@layout.switches, @readings, row)
+  }
+}
+
+fn Scanner.settle(edit self, scan: Span) {
+  var waiting: u64 = 0
+  for row in 0..@debouncers.size {
+    // What's debounced is being certain, and not just reading closed. Otherwise a ghost would get
+    // through in any one scan that missed its loop.
+    down = @reporter.down[row]
+    changed = (@certain[row] & ~down) | (down & ~@readings[row])
+    @reporter.queue(row, @debouncers[row].settle(changed, scan, @timing.debounce))
+    waiting |= @debouncers[row].waiting
+  }
+
+  @is_settling = waiting != 0
 }

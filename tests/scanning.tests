@@ -1,0 +1,102 @@
+import ../keymatrix { Grid, Layout, Scanner }
+import ./runs { Keyboard, key }
+
+test "a stroke that bounces is one press and one release" (seed: u64) {
+  var board = Keyboard.new("xx \n xx", seed: seed)
+  board.grid.hold(key(1, 0), 10ms, 60ms, bounce: 4900us)
+  expect board.events_until(15ms) == []
+  expect board.events_until(22ms) == [:press(key(1, 0))] and board.scanner.is_down(key(1, 0))
+  expect board.events_until(65ms) == []
+  expect board.events_until(72ms) == [:release(key(1, 0))] and not board.scanner.is_down(key(1, 0))
+}
+
+test "a glitch is neither a press nor a release" {
+  var board = Keyboard.new("xx")
+  board.grid.hold(key(0, 0), 10ms, 14900us)
+  board.grid.hold(key(0, 1), 0ms, 30ms)
+  board.grid.hold(key(0, 1), 34900us, 90ms)
+  expect board.events_until(80ms) == [:press(key(0, 1))]
+}
+
+test "the third corner is held back with its ghost, and pressed once the loop opens" (seed: u64) {
+  var board = Keyboard.new("xx \n xx", seed: seed)
+  board.grid.hold(key(0, 0), 0ms, 200ms, bounce: 3ms)
+  board.grid.hold(key(0, 1), 20ms, 100ms, bounce: 3ms)
+  board.grid.hold(key(1, 0), 40ms, 200ms, bounce: 3ms)
+  expect board.events_until(99ms) == [:press(key(0, 0)), :press(key(0, 1))]
+  expect board.scanner.is_held_back(key(1, 0)) and board.scanner.is_held_back(key(1, 1))
+  expect not board.scanner.is_held_back(key(0, 0)) and not board.scanner.is_held_back(key(9, 0))
+
+  events = board.events_until(199ms)
+  expect events.size == 2 and events.has(:release(key(0, 1))) and events.has(:press(key(1, 0)))
+  expect not board.scanner.is_held_back(key(1, 1))
+}
+
+test "a key that's let go inside a loop is released when the loop opens" {
+  var board = Keyboard.new("xx \n xx")
+  board.grid.hold(key(0, 0), 0ms, 40ms)
+  for other in [key(0, 1), key(1, 0), key(1, 1)] { board.grid.hold(other, 20ms, 80ms) }
+  expect board.events_until(80ms) == [:press(key(0, 0))]
+  expect board.events_until(200ms) == [:release(key(0, 0))]
+}
+
+test "an empty crossing is never a key, and holds nothing back" {
+  var board = Keyboard.new("xx \n x.")
+  for held in [key(0, 0), key(0, 1), key(1, 0)] { board.grid.hold(held, 0ms, 1s) }
+  expect board.events_until(50ms) == [:press(key(0, 0)), :press(key(0, 1)), :press(key(1, 0))]
+  expect not board.scanner.is_held_back(key(1, 1))
+}
+
+test "a scan takes one read while the keys are up, and otherwise one for each row with keys" {
+  var board = Keyboard.new("xx \n .. \n xx \n xx")
+  board.grid.hold(key(0, 0), 9500us, 1s)
+  with Grid = edit board.grid {
+    for _ in 0..10 { _ = board.scanner.poll() }
+  }
+
+  expect board.grid.reads == 10
+  _ = board.events_until(20ms)
+  before = board.grid.reads
+  with Grid = edit board.grid { board.scanner.scan() }
+  expect board.grid.reads == before + 3
+}
+
+test "a caller that's slow to take events still gets the press, and then its release" {
+  var board = Keyboard.new("x")
+  board.grid.hold(key(0, 0), 0ms, 20ms)
+  with Grid = edit board.grid {
+    for tick in 0..50 {
+      _ = Grid.pause_until(tick * 1ms)
+      board.scanner.scan()
+    }
+  }
+
+  expect board.events_until(100ms) == [:press(key(0, 0)), :release(key(0, 0))]
+}
+
+test "a key that's still held after release_all is debounced and pressed anew" {
+  var board = Keyboard.new("x")
+  board.grid.hold(key(0, 0), 0ms, 1s)
+  expect board.events_until(20ms) == [:press(key(0, 0))]
+  board.scanner.release_all()
+  expect board.events_until(25ms) == [:release(key(0, 0))]
+  expect board.events_until(30ms) == [:press(key(0, 0))]
+}
+
+test "a column that has no key is ignored, even if it floats" {
+  var board = Keyboard.new("xx")
+  board.grid.hold(key(0, 1), 0ms, 1s)
+  board.scanner = Scanner.new(Layout.parse("x."))
+  expect board.events_until(20ms) == []
+}
+
+test "a wait that breaks is a failure, and the scanner can go on afterward" {
+  var board = Keyboard.new("x")
+  board.grid.hold(key(0, 0), 0ms, 1s)
+  with Grid = edit board.grid {
+    Grid.pause_until.answer_next(each(:canceled, :timed_out, :malformed))
+    expect board.scanner.poll() fails NoAnswer {}
+  }
+
+  expect board.events_until(20ms) == [:press(key(0, 0))]
+}
