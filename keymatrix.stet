@@ -10,13 +10,16 @@ import ./src/debounce { Debouncer, Span }
 import ./src/ghosts
 import ./src/layout
 import ./src/masks
+import ./src/repeater { Repeater }
 import ./src/reporter { Reporter }
 
 pub type Event = reporter.Event
+pub type Interval = repeater.Interval
 pub type Key = layout.Key
 pub type Layout = layout.Layout
 pub type LayoutError = layout.LayoutError
 pub type Line = masks.Line
+pub type Repeat = repeater.Repeat
 
 // The pins and the timer of a keyboard. In a mask, bit 0 is the first row or column, and a set bit
 // means "active", whichever voltage that is on the board.
@@ -41,6 +44,9 @@ pub data Timing {
 
   // How long a key has to read the same before it's pressed or released.
   debounce: Delay = 5ms,
+
+  // With none, keys don't repeat.
+  repeat: Repeat? = Repeat {},
 }
 
 pub type Scanner {
@@ -56,6 +62,10 @@ pub type Scanner {
   debouncers: List<Debouncer>,
   is_settling: Bool = false,
   reporter: Reporter,
+  repeater: Repeater,
+
+  // When the last scan began.
+  scanned_at: Duration = 0s,
   next_scan: Duration = 0s,
 }
 
@@ -68,6 +78,7 @@ pub fn Scanner.new(layout: Layout, timing: Timing = Timing {}) -> Scanner {
     certain: List.filled(rows, u64(0)),
     debouncers: List.filled(rows, Debouncer.new()),
     reporter: Reporter.new(rows),
+    repeater: Repeater.new(timing.repeat),
   }
 }
 
@@ -91,16 +102,27 @@ pub fn Scanner.wait(self) fails NoAnswer uses Grid {
 pub fn Scanner.scan(edit self) uses Grid {
   if @reporter.has_due { return }
   start = Grid.now()
+  @scanned_at = start
   @next_scan = start + @timing.scan_every
 
   // Most scans find what the last one did, and have nothing more to do.
   has_changed = @read_grid()
   if has_changed { @find_certain() }
   if has_changed or @is_settling { @settle(Span { start, end: Grid.now() }) }
+
+  // A key that's in a loop reads closed even after it's let go, so doubt starts its delay again.
+  if @repeater.key is some(key) and not layout.includes(@certain, key) {
+    @repeater.start(key, start)
+  }
 }
 
 // Takes one of the events that the last scan found. It doesn't touch the grid.
-pub fn Scanner.next_event(edit self) -> Event? { @reporter.next() }
+pub fn Scanner.next_event(edit self) -> Event? {
+  event = @reporter.next() else return :repeat(try @repeater.next(@scanned_at))
+  if event is :press(key) { @repeater.start(key, @scanned_at) }
+  if event is :release(key) { @repeater.stop(key) }
+  event
+}
 
 // Queues a release for every key that's down. Call it before you stop, and take the events. If you
 // scan again, a key that's still held is pressed anew.

@@ -3,7 +3,7 @@
 import ./layout { Key }
 import ./masks { Line }
 
-pub type Event = press(Key) | release(Key)
+pub type Event = press(Key) | release(Key) | repeat(Key)
 
 // Each list has a mask of columns for each row.
 pub type Reporter {

@@ -1,0 +1,57 @@
+import ../keymatrix { Grid, Repeat, Timing }
+import ./runs { Keyboard, key }
+
+const quick = Timing { repeat: Repeat { delay: 100ms, interval: 20ms } }
+
+test "a held key repeats after the delay, and keeps a rhythm that the scans don't divide" {
+  var board = Keyboard.new("x", Timing { repeat: Repeat { delay: 100ms, interval: 2500us } })
+  board.grid.hold(key(0, 0), 0ms, 117ms)
+  heard = board.listen_until(500ms)
+  expect heard.map(one => one.at.ms()) == [6, 106, 109, 111, 114, 116, 123]
+  expect heard[1..6].all(one => one.event == :repeat(key(0, 0)))
+}
+
+test "only the latest key repeats, and an earlier one doesn't take over from it" {
+  var board = Keyboard.new("xxx", quick)
+  (a, b, c) = (key(0, 0), key(0, 1), key(0, 2))
+  board.grid.hold(a, 0ms, 1s)
+  board.grid.hold(b, 10ms, 50ms)
+  board.grid.hold(c, 20ms, 150ms)
+  expect board.events_until(900ms)
+    == [:press(a), :press(b), :press(c), :release(b), :repeat(c), :repeat(c), :release(c)]
+}
+
+test "a key doesn't repeat while a loop could be hiding its release" {
+  var board = Keyboard.new("xx \n xx", quick)
+  board.grid.hold(key(0, 0), 0ms, 1s)
+  for other in [key(0, 1), key(1, 0)] { board.grid.hold(other, 50ms, 400ms) }
+  expect board.events_until(495ms) == [:press(key(0, 0))]
+  expect board.events_until(505ms) == [:repeat(key(0, 0))]
+}
+
+test "a caller that stalls gets one repeat, and not a burst" {
+  var board = Keyboard.new("x", quick)
+  board.grid.hold(key(0, 0), 0ms, 10s)
+  _ = board.events_until(50ms)
+  with Grid = edit board.grid { _ = Grid.pause_until(5s) }
+  expect board.events_until(5015ms) == [:repeat(key(0, 0))]
+}
+
+test "repeats can be turned off" {
+  var board = Keyboard.new("x", Timing { repeat: none })
+  board.grid.hold(key(0, 0), 0ms, 2s)
+  expect board.events_until(3s) == [:press(key(0, 0)), :release(key(0, 0))]
+}
+
+test "a repeat that's due is dropped by release_all" {
+  var board = Keyboard.new("x", quick)
+  board.grid.hold(key(0, 0), 0ms, 10s)
+  _ = board.events_until(50ms)
+  with Grid = edit board.grid {
+    _ = Grid.pause_until(1s)
+    board.scanner.scan()
+  }
+
+  board.scanner.release_all()
+  expect board.events_until(1002ms) == [:release(key(0, 0))]
+}
