@@ -35,6 +35,16 @@ pub port Grid {
 
   // Returns when `now` has reached this time, which it may have already.
   pause_until(time: Duration) within forever -> done
+
+  // Clears the interrupt and enables it. From then on, it's latched when any of these columns
+  // becomes active. It needn't notice a column that's active already.
+  arm(columns: u64)
+
+  // Sleeps until the interrupt is latched, which it may be already. It may return sooner, as for
+  // another device's interrupt.
+  wait_for_interrupt() within forever -> woken
+
+  disarm()
 }
 
 pub type Delay = Duration where it >= 0s
@@ -47,6 +57,9 @@ pub data Timing {
 
   // With none, keys don't repeat.
   repeat: Repeat? = Repeat {},
+
+  // How long every switch has to be open before the scanner sleeps. With none, it never does.
+  sleep_after: Delay? = 100ms,
 }
 
 pub type Scanner {
@@ -64,8 +77,9 @@ pub type Scanner {
   reporter: Reporter,
   repeater: Repeater,
 
-  // When the last scan began.
+  // When the last scan began, and the last one that found a closed switch.
   scanned_at: Duration = 0s,
+  active_at: Duration = 0s,
   next_scan: Duration = 0s,
 }
 
@@ -91,9 +105,11 @@ pub fn Scanner.poll(edit self) -> Event? fails NoAnswer uses Grid {
   @next_event()
 }
 
-// Waits until the next scan is due. It returns at once if there's a press or a release to take.
+// Waits until the next scan is due, or if the scanner is idle, sleeps until an interrupt. It
+// returns at once if there's a press or a release to take.
 pub fn Scanner.wait(self) fails NoAnswer uses Grid {
   if @reporter.has_due { return }
+  if @is_idle() { return sleep(@layout) }
   :done = Grid.pause_until(@next_scan) else fail NoAnswer {}
 }
 
@@ -107,6 +123,7 @@ pub fn Scanner.scan(edit self) uses Grid {
 
   // Most scans find what the last one did, and have nothing more to do.
   has_changed = @read_grid()
+  if @is_any_closed { @active_at = start }
   if has_changed { @find_certain() }
   if has_changed or @is_settling { @settle(Span { start, end: Grid.now() }) }
 
@@ -142,6 +159,24 @@ pub fn Scanner.is_held_back(self, key: Key) -> Bool {
     and layout.includes(@readings, key)
     and not layout.includes(@certain, key)
     and not @is_down(key)
+}
+
+// Whether the keys have all been up for long enough that the next wait will sleep.
+pub fn Scanner.is_idle(self) -> Bool {
+  sleep_after = @timing.sleep_after else return false
+  is_busy = @is_any_closed or @is_settling or @reporter.has_due
+  not is_busy and @scanned_at - @active_at >= sleep_after
+}
+
+// The order matters. With the rows driven, a key that closes after `arm` makes an edge, and one
+// that closed before it is seen by the read. If the read came first, a key could slip in between.
+fn sleep(map: Layout) fails NoAnswer {
+  Grid.drive(map.used_rows)
+  Grid.arm(map.used_columns)
+  is_key_held = (Grid.read() & map.used_columns) != 0
+  is_woken = is_key_held or Grid.wait_for_interrupt() is :woken
+  Grid.disarm()
+  if not is_woken { fail NoAnswer {} }
 }
 
 // Returns whether any row reads differently from last time.

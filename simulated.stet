@@ -25,7 +25,13 @@ pub type SimulatedGrid {
   played: Size = 0,
   closed: List<u64>,
   driven: u64 = 0,
+
+  // The interrupt is triggered by edges, so a column that's active when it's armed doesn't set it.
+  armed: u64 = 0,
+  is_latched: Bool = false,
+  alarm: Duration? = none,
   pub readonly time: Duration = 0s,
+  pub readonly time_asleep: Duration = 0s,
 
   // How many times the columns have been read.
   pub readonly reads: Int = 0,
@@ -65,6 +71,10 @@ pub fn SimulatedGrid.set_contact(edit self, key: Key, is_closed: Bool, at: Durat
   @script.insert(place, Change { at, key, is_closed })
 }
 
+// Sets the time of an interrupt from elsewhere, which ends one sleep. A sleep that neither this nor
+// the script would ever end is canceled.
+pub fn SimulatedGrid.set_alarm(edit self, at: Duration) { @alarm = at }
+
 fn SimulatedGrid.chatter(edit self, key: Key, ends_closed: Bool, from: Duration, bounce: Duration) {
   var at = from, is_closed = ends_closed
   while at < from + bounce {
@@ -78,7 +88,9 @@ fn SimulatedGrid.chatter(edit self, key: Key, ends_closed: Bool, from: Duration,
 
 pub SimulatedGrid is Grid {
   fn drive(edit self, rows: u64) {
+    before = @active_interrupts()
     @driven = rows
+    @latch_edges(before)
     @run_until(@time + @call_time)
   }
 
@@ -95,6 +107,38 @@ pub SimulatedGrid is Grid {
     @run_until(time)
     :done
   }
+
+  fn arm(edit self, columns: u64) {
+    (@armed, @is_latched) = (columns, false)
+    @run_until(@time + @call_time)
+  }
+
+  fn wait_for_interrupt(edit self) -> Grid.wait_for_interrupt {
+    if @armed == 0 {
+      panic("no column's interrupt is armed, so no key could end this sleep")
+    }
+
+    start = @time
+    is_woken = @run_until_interrupt()
+    @time_asleep += @time - start
+    if is_woken { :woken } else { :canceled }
+  }
+
+  fn disarm(edit self) {
+    (@armed, @is_latched) = (0, false)
+    @run_until(@time + @call_time)
+  }
+}
+
+// Returns false if there will never be one.
+fn SimulatedGrid.run_until_interrupt(edit self) -> Bool {
+  while not @is_latched and @played < @script.size {
+    if @alarm is some(alarm) and alarm < @script[@played].at { break }
+    @play_next()
+  }
+
+  if not @is_latched { @run_until(@alarm.take() else return false) }
+  true
 }
 
 fn SimulatedGrid.run_until(edit self, time: Duration) {
@@ -106,9 +150,19 @@ fn SimulatedGrid.play_next(edit self) {
   change = @script[@played]
   @played += 1
   @time = max(@time, change.at)
+  before = @active_interrupts()
   column = masks.only(change.key.column)
   edit row = @closed[change.key.row]
   row = if change.is_closed { row | column } else { row & ~column }
+  @latch_edges(before)
+}
+
+fn SimulatedGrid.active_interrupts(self) -> u64 {
+  if @armed == 0 { 0 } else { @active_columns() & @armed }
+}
+
+fn SimulatedGrid.latch_edges(edit self, before: u64) {
+  if (@active_interrupts() & ~before) != 0 { @is_latched = true }
 }
 
 // With no diodes, current also runs backward through a switch, from a column into a floating row,

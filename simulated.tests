@@ -58,3 +58,34 @@ test "a change that's scripted for the past happens at once, and time doesn't go
     expect Grid.now() == 2s and read_rows(1) == 0b10
   }
 }
+
+test "only an edge on an armed column, from a driven row, ends a sleep" {
+  var grid = grid_holding("xxx \n xxx", [(0, 0)])
+  grid.hold(Key { row: 1, column: 1 }, 10ms, 11ms)
+  grid.hold(Key { row: 0, column: 2 }, 20ms, 21ms)
+  grid.hold(Key { row: 0, column: 1 }, 30ms, 31ms)
+  with Grid = edit grid {
+    Grid.drive(0b01)
+    Grid.arm(0b011)
+    expect Grid.wait_for_interrupt() == :woken and Grid.now() == 30ms
+    Grid.arm(0b011)
+    expect Grid.wait_for_interrupt() != :woken
+  }
+}
+
+test "an edge that comes before the sleep is latched, and an alarm ends one sleep" {
+  var grid = grid_holding("x", [])
+  grid.hold(Key { row: 0, column: 0 }, 1ms, 2ms)
+  grid.set_alarm(1s)
+  with Grid = edit grid {
+    Grid.drive(1)
+    Grid.arm(1)
+    _ = Grid.pause_until(5ms)
+    expect Grid.wait_for_interrupt() == :woken and Grid.now() == 5ms
+    Grid.arm(1)
+    expect Grid.wait_for_interrupt() == :woken and Grid.now() == 1s
+    expect Grid.wait_for_interrupt() != :woken
+  }
+
+  expect grid.time_asleep == 995ms - 5us
+}

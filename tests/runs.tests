@@ -15,6 +15,7 @@ pub fn Keyboard.new(drawing: Str, timing: Timing = Timing {}, seed: u64 = 0) -> 
 
 pub fn Keyboard.listen_until(edit self, end: Duration) -> List<Heard> {
   var heard = List<Heard>()
+  @grid.set_alarm(end)
   with Grid = edit @grid {
     while Grid.now() < end {
       if @scanner.poll() is some(event) { heard.push(Heard { at: Grid.now(), event }) }

@@ -1,0 +1,74 @@
+import ../keymatrix { Grid, Timing }
+import ./runs { Keyboard, key }
+
+test "an idle scanner sleeps without reading the grid, until any key wakes it" (seed: u64) {
+  var board = Keyboard.new("xx. \n ... \n .xx", seed: seed)
+  pressed = each(key(0, 0), key(0, 1), key(2, 1), key(2, 2))
+  board.grid.hold(pressed, 1h, 1h + 50ms, bounce: 3ms)
+  heard = board.listen_until(2h)
+  expect heard.map(one => one.event) == [:press(pressed), :release(pressed)]
+  expect heard[0].at < 1h + 11ms
+  expect board.grid.time_asleep > 2h - 260ms and board.grid.reads < 400
+  expect board.scanner.is_idle()
+}
+
+test "a key wakes it at whatever microsecond of going to sleep it's pressed" {
+  timing = Timing { sleep_after: 2ms }
+
+  // The last scan is at 2ms, so this covers each gap between the calls that follow it.
+  for at in 1950..2100 {
+    var board = Keyboard.new("xx \n xx", timing)
+    board.grid.hold(key(1, 1), at * 1us, 1s)
+    expect board.events_until(10ms) == [:press(key(1, 1))]
+    if at <= 2000 { expect board.grid.time_asleep == 0s }
+    if at >= 2050 { expect board.grid.time_asleep > 0s }
+  }
+}
+
+test "a key that's pressed long after the last scan, but before the sleep, wakes it" {
+  var board = Keyboard.new("x")
+  _ = board.events_until(200ms)
+  expect board.scanner.is_idle()
+  board.grid.hold(key(0, 0), 250ms, 1s)
+  with Grid = edit board.grid { _ = Grid.pause_until(300ms) }
+  expect board.events_until(310ms) == [:press(key(0, 0))]
+}
+
+test "it doesn't sleep while a key is held, or while it owes a release" {
+  var board = Keyboard.new("x", Timing { sleep_after: 0s, repeat: none })
+  board.grid.hold(key(0, 0), 0ms, 1s)
+  expect board.events_until(1005ms) == [:press(key(0, 0))] and board.grid.time_asleep == 0s
+  expect board.listen_until(2s).map(one => (one.at.ms(), one.event))
+    == [(1006, :release(key(0, 0)))]
+  expect board.grid.time_asleep > 990ms
+}
+
+test "it stays awake for sleep_after once the last key is up" {
+  var board = Keyboard.new("x")
+  board.grid.hold(key(0, 0), 0ms, 300ms)
+  _ = board.events_until(398ms)
+  expect not board.scanner.is_idle()
+  _ = board.events_until(402ms)
+  expect board.scanner.is_idle()
+}
+
+test "after another device's interrupt, it goes straight back to sleep" {
+  var board = Keyboard.new("x")
+  _ = board.events_until(1s)
+  before = board.grid.reads
+  expect board.events_until(2s) == [] and board.grid.reads == before + 2
+}
+
+test "sleep can be turned off" {
+  var board = Keyboard.new("x", Timing { sleep_after: none })
+  expect board.events_until(1s) == [] and board.grid.time_asleep == 0s
+}
+
+test "a sleep that breaks is a failure, and leaves the interrupt disarmed" {
+  var board = Keyboard.new("x", Timing { sleep_after: 0s })
+  with Grid = edit board.grid {
+    Grid.wait_for_interrupt.answer_next(each(:canceled, :timed_out, :malformed))
+    expect board.scanner.poll() fails NoAnswer {}
+    expect Grid.disarm.calls.size == 1
+  }
+}
