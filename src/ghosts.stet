@@ -18,18 +18,16 @@ pub fn certain_keys(switches: [u64], readings: [u64], row: Line) -> u64 {
   keys = readings[row] & switches[row]
   if not masks.has_several(keys) { return keys }
 
-  // A key is certain unless some other row links its column to another.
-  var linked: u64 = 0
+  var groups = Groups {}
   for other in 0..switches.size {
     columns = link(switches, readings, row, other)
-    if masks.has_several(columns) { linked |= columns }
+    if masks.has_several(columns) { groups.join(columns) }
   }
 
-  var certain = keys & ~linked, undecided = keys & linked
-  while undecided != 0 {
-    group = linked_group(switches, readings, row, masks.first(undecided))
-    if not masks.has_several(group & keys) { certain |= group & keys }
-    undecided &= ~group
+  // Two keys whose columns are joined by other rows are on a loop.
+  var certain = keys
+  for group in groups.all[..groups.count] {
+    if masks.has_several(group & keys) { certain &= ~group }
   }
 
   certain
@@ -43,18 +41,24 @@ fn link(switches: [u64], readings: [u64], row: Line, other: Line) -> u64 {
   if is_touching { switches[other] & readings[row] } else { 0 }
 }
 
-// Returns a column, and all those that it may be joined to without passing through `row`.
-fn linked_group(switches: [u64], readings: [u64], row: Line, column: Line) -> u64 {
-  require row < switches.size <= masks.max_lines, readings.size == switches.size
+// Sets of columns that are joined together. No column is in two of the first `count`.
+type Groups { all: [u64; masks.max_lines] = [0; masks.max_lines], count: Size = 0 }
 
-  var group = masks.only(column)
-  loop {
-    before = group
-    for other in 0..switches.size {
-      columns = link(switches, readings, row, other)
-      if (columns & group) != 0 { group |= columns }
+// Makes one group of these columns, and of every group that has any of them.
+fn Groups.join(edit self, columns: u64) {
+  require @count < masks.max_lines
+
+  var joined = columns, kept = 0
+  for at in 0..@count {
+    group = @all[at]
+    if (group & columns) != 0 {
+      joined |= group
+    } else {
+      @all[kept] = group
+      kept += 1
     }
-
-    if group == before { return group }
   }
+
+  @all[kept] = joined
+  @count = kept + 1
 }
