@@ -82,8 +82,13 @@ pub type Scanner {
   active_at: Duration = 0s,
   next_scan: Duration = 0s,
 }
+  claim @readings.size == @layout.switches.size and @certain.size == @readings.size
+  claim @debouncers.size == @readings.size and @reporter.down.size == @readings.size
+  claim if @repeater.key is some(key) { layout.includes(@reporter.down, key) }
 
 pub fn Scanner.new(layout: Layout, timing: Timing = Timing {}) -> Scanner {
+  claim every key: Key { not result.is_down(key) }
+
   rows = layout.switches.size
   Scanner {
     layout,
@@ -99,6 +104,8 @@ pub fn Scanner.new(layout: Layout, timing: Timing = Timing {}) -> Scanner {
 // Returns the next event. If there isn't one ready, it waits and scans once, and returns none if
 // that finds nothing new. It fails if the wait is canceled or breaks, and can be called again.
 pub fn Scanner.poll(edit self) -> Event? fails NoAnswer uses Grid {
+  claim reporter.is_step(old @reporter.down, if succeeds { result } else { none }, @reporter.down)
+
   if @next_event() is some(event) { return event }
   @wait()
   @scan()
@@ -116,6 +123,8 @@ pub fn Scanner.wait(self) fails NoAnswer uses Grid {
 // Reads the grid once, for a caller that keeps its own schedule. It does nothing until the last
 // scan's presses and releases have been taken, so that none of them can be overwritten.
 pub fn Scanner.scan(edit self) uses Grid {
+  claim @reporter.down == old @reporter.down
+
   if @reporter.has_due { return }
   start = Grid.now()
   @scanned_at = start
@@ -135,6 +144,10 @@ pub fn Scanner.scan(edit self) uses Grid {
 
 // Takes one of the events that the last scan found. It doesn't touch the grid.
 pub fn Scanner.next_event(edit self) -> Event? {
+  claim reporter.is_step(old @reporter.down, result, @reporter.down)
+  claim if old @reporter.has_due { result is some(:press(_) | :release(_)) }
+  claim never allocates
+
   event = @reporter.next() else return :repeat(try @repeater.next(@scanned_at))
   if event is :press(key) { @repeater.start(key, @scanned_at) }
   if event is :release(key) { @repeater.stop(key) }
@@ -144,6 +157,8 @@ pub fn Scanner.next_event(edit self) -> Event? {
 // Queues a release for every key that's down. Call it before you stop, and take the events. If you
 // scan again, a key that's still held is pressed anew.
 pub fn Scanner.release_all(edit self) {
+  claim @reporter.down == old @reporter.down and @reporter.due == @reporter.down
+
   @reporter.release_all()
   @debouncers.fill(Debouncer.new())
   @is_settling = true
@@ -202,12 +217,16 @@ fn read_rows(map: Layout, rows: u64) -> u64 {
 }
 
 fn Scanner.find_certain(edit self) {
+  claim never allocates
+
   for row in 0..@certain.size {
     @certain[row] = ghosts.certain_keys(@layout.switches, @readings, row)
   }
 }
 
 fn Scanner.settle(edit self, scan: Span) {
+  claim never allocates
+
   var waiting: u64 = 0
   for row in 0..@debouncers.size {
     // What's debounced is being certain, and not just reading closed. Otherwise a ghost would get

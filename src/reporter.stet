@@ -1,7 +1,7 @@
 // Keeps track of what the caller has been told. A press or a release only comes from flipping a
 // key's bit in `down`, so the two have to alternate.
 import ./layout { Key }
-import ./masks { Line }
+import ./masks { Line, max_lines }
 
 pub type Event = press(Key) | release(Key) | repeat(Key)
 
@@ -14,8 +14,29 @@ pub type Reporter {
   pub readonly due: List<u64>,
   pub readonly has_due: Bool = false,
 }
+  claim @due.size == @down.size <= max_lines
+  claim @has_due == @due.any(keys => keys != 0)
+
+// Whether an event is all that changed which keys are down. Only a key that's up can be pressed,
+// and only one that's down can be released or repeated.
+pub spec fn is_step(before: [u64], event: Event?, after: [u64]) -> Bool {
+  match event {
+    some(:press(key)) => not layout.includes(before, key) and flips(before, key, after)
+    some(:release(key)) => layout.includes(before, key) and flips(before, key, after)
+    some(:repeat(key)) => layout.includes(before, key) and after == before
+    none => after == before
+  }
+}
+
+spec fn flips(before: [u64], key: Key, after: [u64]) -> Bool {
+  every other: Key {
+    layout.includes(after, other) == (layout.includes(before, other) != (other == key))
+  }
+}
 
 pub fn Reporter.new(rows: Size) -> Reporter {
+  require rows <= max_lines
+
   Reporter { down: List.filled(rows, u64(0)), due: List.filled(rows, u64(0)) }
 }
 
@@ -35,6 +56,9 @@ pub fn Reporter.release_all(edit self) {
 
 // Releases come first, so that the caller never has more keys down than the user does.
 pub fn Reporter.next(edit self) -> Event? {
+  claim is_step(old @down, result, @down)
+  claim (result is not none) == old @has_due
+
   if not @has_due { return none }
   if @first_due(is_down: true) is some(key) {
     @flip(key)
@@ -56,6 +80,8 @@ fn Reporter.first_due(self, is_down: Bool) -> Key? {
 }
 
 fn Reporter.flip(edit self, key: Key) {
+  require key.row < @down.size
+
   @down[key.row] ^= masks.only(key.column)
   @due[key.row] &= ~masks.only(key.column)
   @has_due = @due.any(keys => keys != 0)
