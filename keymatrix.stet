@@ -115,6 +115,19 @@ pub fn Scanner.poll(edit self) -> Event? fails NoAnswer uses Grid {
 // Waits until the next scan is due, or if the scanner is idle, sleeps until an interrupt. It
 // returns at once if there's a press or a release to take.
 pub fn Scanner.wait(self) fails NoAnswer uses Grid {
+  // It only sleeps once it has driven every row, then armed every column, and then read no key.
+  claim before Grid.drive(rows) { rows == @layout.used_rows }
+  claim before Grid.arm(columns) { columns == @layout.used_columns and Grid.drive called }
+  claim before Grid.read() { Grid.arm called }
+  claim before Grid.wait_for_interrupt() {
+    Grid.arm.calls.size == 1
+      and Grid.disarm never called
+      and last Grid.read returned columns
+      and (columns & @layout.used_columns) == 0
+  }
+
+  claim Grid.disarm.calls.size == Grid.arm.calls.size
+
   if @reporter.has_due { return }
   if @is_idle() { return sleep(@layout) }
   :done = Grid.pause_until(@next_scan) else fail NoAnswer {}

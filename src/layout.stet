@@ -12,6 +12,9 @@ pub type Layout {
   pub readonly used_rows: u64,
   pub readonly used_columns: u64,
 } where switches.size <= max_lines
+  claim every row, columns in @switches {
+    (columns & ~@used_columns) == 0 and (columns == 0 or masks.has(@used_rows, row))
+  }
 
 pub type LayoutError =
   | no_keys
