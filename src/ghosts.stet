@@ -8,26 +8,51 @@
 // reading and missing from the next. So the search doesn't ask whether each switch of a detour was
 // seen closed. It's enough that the switch's row was seen to touch one of the same columns. In a
 // scan during which nothing moved, those are the same thing.
-import ./masks { Line }
+import ./detours { Hop }
+import ./groups { Groups }
+import ./layout { Key }
+import ./masks { Line, has }
 
 // Returns the keys of a row that read closed, and that no other switches could explain. `switches`
 // and `readings` have a mask of columns for each row.
 pub fn certain_keys(switches: [u64], readings: [u64], row: Line) -> u64 {
   require row < switches.size <= masks.max_lines, readings.size == switches.size
+  claim every column: Line {
+    if has(result, column) {
+      detours.is_beyond_doubt(switches, readings, Key { row, column })
+    }
+  }
 
   keys = readings[row] & switches[row]
-  if not masks.has_several(keys) { return keys }
+  if not masks.has_several(keys) {
+    prove every column: Line, hops: [Hop] {
+      if has(keys, column) {
+        not detours.is_detour(switches, readings, Key { row, column }, hops)
+      }
+    } by {
+      path_reads_active(switches, readings, Key { row, column }, hops)
+    }
 
-  var groups = Groups {}
+    return keys
+  }
+
+  var linked = Groups.new()
   for other in 0..switches.size {
+    invariant linked.count <= other and has_links(linked, switches, readings, row, other)
+
     columns = link(switches, readings, row, other)
-    if masks.has_several(columns) { groups.join(columns) }
+    if masks.has_several(columns) { linked.join(columns) }
   }
 
   // Two keys whose columns are joined by other rows are on a loop.
-  var certain = keys
-  for group in groups.all[..groups.count] {
-    if masks.has_several(group & keys) { certain &= ~group }
+  certain = keys & ~linked.paired(keys)
+  prove every column: Line, hops: [Hop] {
+    if has(certain, column) {
+      not detours.is_detour(switches, readings, Key { row, column }, hops)
+    }
+  } by {
+    path_reads_active(switches, readings, Key { row, column }, hops)
+    path_stays_in_group(switches, readings, Key { row, column }, hops, linked)
   }
 
   certain
@@ -36,29 +61,54 @@ pub fn certain_keys(switches: [u64], readings: [u64], row: Line) -> u64 {
 // Returns the columns that `other` may have joined together while `row` was read.
 fn link(switches: [u64], readings: [u64], row: Line, other: Line) -> u64 {
   require row < switches.size, other < switches.size, readings.size == switches.size
+  claim every a: Line, b: Line {
+    if links(switches, readings, row, other, a, b) { has(result, a) and has(result, b) }
+  }
 
   is_touching = other != row and (readings[other] & readings[row]) != 0
   if is_touching { switches[other] & readings[row] } else { 0 }
 }
 
-// Sets of columns that are joined together. No column is in two of the first `count`.
-type Groups { all: [u64; masks.max_lines] = [0; masks.max_lines], count: Size = 0 }
+// Whether the groups join all that the rows before `end` link.
+spec fn has_links(linked: Groups, switches: [u64], readings: [u64], row: Line, end: Int) -> Bool {
+  every other: Line, a: Line, b: Line {
+    if other < end and a != b and links(switches, readings, row, other, a, b) { linked.joins(a, b) }
+  }
+}
 
-// Makes one group of these columns, and of every group that has any of them.
-fn Groups.join(edit self, columns: u64) {
-  require @count < masks.max_lines
+spec fn links(switches: [u64], readings: [u64], row: Line, other: Line, a: Line, b: Line) -> Bool {
+  detours.is_hop(switches, readings, row, a, Hop { row: other, column: b })
+    and layout.includes(readings, Key { row, column: a })
+}
 
-  var joined = columns, kept = 0
-  for at in 0..@count {
-    group = @all[at]
-    if (group & columns) != 0 {
-      joined |= group
-    } else {
-      @all[kept] = group
-      kept += 1
-    }
+proof fn path_reads_active(switches: [u64], readings: [u64], key: Key, hops: [Hop]) {
+  claim if layout.includes(readings, key) and detours.is_path(switches, readings, key, hops) {
+    layout.includes(readings, Key { row: key.row, column: detours.end_column(key, hops) })
+  }
+}
+
+proof fn path_stays_in_group(
+  switches: [u64],
+  readings: [u64],
+  key: Key,
+  hops: [Hop],
+  linked: Groups,
+) {
+  require has_links(linked, switches, readings, key.row, switches.size)
+
+  spec end = detours.end_column(key, hops)
+  claim if layout.includes(readings, key) and detours.is_path(switches, readings, key, hops) {
+    end == key.column or linked.joins(key.column, end)
   }
 
-  @all[kept] = joined
-  @count = kept + 1
+  if hops.size == 0 { return }
+  earlier = hops[..hops.size - 1]
+  from = detours.end_column(key, earlier)
+  path_reads_active(switches, readings, key, earlier)
+  path_stays_in_group(switches, readings, key, earlier, linked)
+  prove if layout.includes(readings, key) and detours.is_path(switches, readings, key, hops) {
+    links(switches, readings, key.row, hops[hops.size - 1].row, from, end)
+  }
+
+  groups.joining_is_transitive(linked, key.column, from, end)
 }

@@ -10,7 +10,13 @@ pub fn only(line: Line) -> u64 { u64(1) << line }
 
 pub fn has(mask: u64, line: Line) -> Bool { ((mask >> line) & 1) == 1 }
 
-pub fn has_several(mask: u64) -> Bool { without_first(mask) != 0 }
+pub fn has_several(mask: u64) -> Bool {
+  claim every a in 0..64, b in 0..64 {
+    if a != b and has(mask, a) and has(mask, b) { result }
+  } by bits
+
+  without_first(mask) != 0
+}
 
 pub fn first(mask: u64) -> Line {
   require mask != 0
