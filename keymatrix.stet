@@ -7,6 +7,7 @@ pub module
 must only panic explicitly
 
 import ./src/debounce { Debouncer, Span }
+import ./src/detours
 import ./src/ghosts
 import ./src/layout
 import ./src/masks
@@ -85,6 +86,12 @@ pub type Scanner {
   claim @readings.size == @layout.switches.size and @certain.size == @readings.size
   claim @debouncers.size == @readings.size and @reporter.down.size == @readings.size
   claim if @repeater.key is some(key) { layout.includes(@reporter.down, key) }
+  claim ghosts.are_beyond_doubt(@layout.switches, @readings, @certain)
+
+  // Only a certain key is ever waiting to be pressed.
+  claim every key: Key {
+    if @reporter.will_press(key) { layout.includes(@certain, key) }
+  }
 
 pub fn Scanner.new(layout: Layout, timing: Timing = Timing {}) -> Scanner {
   claim every key: Key { not result.is_down(key) }
@@ -105,6 +112,9 @@ pub fn Scanner.new(layout: Layout, timing: Timing = Timing {}) -> Scanner {
 // that finds nothing new. It fails if the wait is canceled or breaks, and can be called again.
 pub fn Scanner.poll(edit self) -> Event? fails NoAnswer uses Grid {
   claim reporter.is_step(old @reporter.down, if succeeds { result } else { none }, @reporter.down)
+  claim if succeeds and result is some(:press(key)) {
+    detours.is_beyond_doubt(@layout.switches, @readings, key)
+  }
 
   if @next_event() is some(event) { return event }
   @wait()
@@ -146,7 +156,6 @@ pub fn Scanner.scan(edit self) uses Grid {
   // Most scans find what the last one did, and have nothing more to do.
   has_changed = @read_grid()
   if @is_any_closed { @active_at = start }
-  if has_changed { @find_certain() }
   if has_changed or @is_settling { @settle(Span { start, end: Grid.now() }) }
 
   // A key that's in a loop reads closed even after it's let go, so doubt starts its delay again.
@@ -158,6 +167,7 @@ pub fn Scanner.scan(edit self) uses Grid {
 // Takes one of the events that the last scan found. It doesn't touch the grid.
 pub fn Scanner.next_event(edit self) -> Event? {
   claim reporter.is_step(old @reporter.down, result, @reporter.down)
+  claim if result is some(:press(key)) { detours.is_beyond_doubt(@layout.switches, @readings, key) }
   claim if old @reporter.has_due { result is some(:press(_) | :release(_)) }
   claim never allocates
 
@@ -207,12 +217,16 @@ fn sleep(map: Layout) fails NoAnswer {
   if not is_woken { fail NoAnswer {} }
 }
 
-// Returns whether any row reads differently from last time.
+// Brings `readings` and `certain` up to date, and returns whether any row reads differently.
 fn Scanner.read_grid(edit self) -> Bool {
+  require not @reporter.has_due
+
   // If every switch was open, one read of all the rows together shows whether they still are.
   if not @is_any_closed and read_rows(@layout, @layout.used_rows) == 0 { return false }
   var changes: u64 = 0, closed: u64 = 0
   for row, switches in @layout.switches {
+    invariant @readings.size == old @readings.size and (changes != 0 or @readings == old @readings)
+
     if switches == 0 { continue }
     reading = read_rows(@layout, masks.only(row))
     changes |= reading ^ @readings[row]
@@ -221,20 +235,16 @@ fn Scanner.read_grid(edit self) -> Bool {
   }
 
   @is_any_closed = closed != 0
+  if changes != 0 {
+    ghosts.find_certain(@layout.switches, @readings, edit @certain)
+  }
+
   changes != 0
 }
 
 fn read_rows(map: Layout, rows: u64) -> u64 {
   Grid.drive(rows)
   Grid.read() & map.used_columns
-}
-
-fn Scanner.find_certain(edit self) {
-  claim never allocates
-
-  for row in 0..@certain.size {
-    @certain[row] = ghosts.certain_keys(@layout.switches, @readings, row)
-  }
 }
 
 fn Scanner.settle(edit self, scan: Span) {

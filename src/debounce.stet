@@ -17,6 +17,8 @@ pub fn Debouncer.new() -> Debouncer { Debouncer {} }
 // Takes the keys that this scan shows to have changed, and returns those that have shown it in
 // every scan for the whole of `delay`. That takes at least two scans.
 pub fn Debouncer.settle(edit self, changed: u64, scan: Span, delay: Duration) -> u64 {
+  claim (result & ~(changed & old @waiting)) == 0
+
   var settled: u64 = 0, left = changed
   while left != 0 {
     column = masks.first(left)

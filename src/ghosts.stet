@@ -13,9 +13,24 @@ import ./groups { Groups }
 import ./layout { Key }
 import ./masks { Line, has }
 
-// Returns the keys of a row that read closed, and that no other switches could explain. `switches`
-// and `readings` have a mask of columns for each row.
-pub fn certain_keys(switches: [u64], readings: [u64], row: Line) -> u64 {
+// Sets `certain` to the keys that read closed, and that no other switches could explain. Each list
+// has a mask of columns for each row.
+pub fn find_certain(switches: [u64], readings: [u64], edit certain: [u64]) {
+  require switches.size <= masks.max_lines,
+    readings.size == switches.size,
+    certain.size == switches.size
+  claim are_beyond_doubt(switches, readings, certain)
+  claim never allocates
+  claim terminates
+
+  for row in 0..certain.size {
+    invariant are_beyond_doubt(switches, readings, certain[..row])
+
+    certain[row] = certain_keys(switches, readings, row)
+  }
+}
+
+fn certain_keys(switches: [u64], readings: [u64], row: Line) -> u64 {
   require row < switches.size <= masks.max_lines, readings.size == switches.size
   claim every column: Line {
     if has(result, column) {
@@ -67,6 +82,12 @@ fn link(switches: [u64], readings: [u64], row: Line, other: Line) -> u64 {
 
   is_touching = other != row and (readings[other] & readings[row]) != 0
   if is_touching { switches[other] & readings[row] } else { 0 }
+}
+
+pub spec fn are_beyond_doubt(switches: [u64], readings: [u64], keys: [u64]) -> Bool {
+  every key: Key {
+    if layout.includes(keys, key) { detours.is_beyond_doubt(switches, readings, key) }
+  }
 }
 
 // Whether the groups join all that the rows before `end` link.

@@ -34,6 +34,10 @@ spec fn flips(before: [u64], key: Key, after: [u64]) -> Bool {
   }
 }
 
+pub spec fn Reporter.will_press(self, key: Key) -> Bool {
+  layout.includes(@due, key) and not layout.includes(@down, key)
+}
+
 pub fn Reporter.new(rows: Size) -> Reporter {
   require rows <= max_lines
 
@@ -58,6 +62,10 @@ pub fn Reporter.release_all(edit self) {
 pub fn Reporter.next(edit self) -> Event? {
   claim is_step(old @down, result, @down)
   claim (result is not none) == old @has_due
+  claim if result is some(:press(key)) { (old self).will_press(key) }
+  claim every key: Key {
+    if @will_press(key) { (old self).will_press(key) }
+  }
 
   if not @has_due { return none }
   if @first_due(is_down: true) is some(key) {
