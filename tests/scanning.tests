@@ -1,4 +1,5 @@
 import ../keymatrix { Grid, Layout, Scanner }
+import ../simulated { SimulatedGrid }
 import ./runs { Keyboard, key }
 
 test "a stroke that bounces is one press and one release" (seed: u64) {
@@ -99,4 +100,22 @@ test "a wait that breaks is a failure, and the scanner can go on afterward" {
   }
 
   expect board.events_until(20ms) == [:press(key(0, 0))]
+}
+
+test "on the largest grid, a loop through every row and column is held back until it opens" {
+  ring = List.filled_by(64, row => u64(0b11).rotate_left(row))
+  layout = Layout.from_masks(ring)
+  var board = Keyboard { grid: SimulatedGrid.new(layout), scanner: Scanner.new(layout) }
+  ghost = key(63, 0)
+  for row in 0..64 {
+    board.grid.hold(key(row, row), 0ms, if row == 0 { 50ms } else { 100ms })
+    if row < 63 { board.grid.hold(key(row, row + 1), 0ms, 100ms) }
+  }
+
+  expect board.events_until(49ms) == [] and board.scanner.is_held_back(ghost)
+  presses = board.events_until(100ms)
+  expect presses.size == 126 and presses.all(event => event is :press(_))
+  expect not presses.has(:press(ghost)) and not presses.has(:press(key(0, 0)))
+  releases = board.events_until(1s)
+  expect releases.size == 126 and releases.all(event => event is :release(_))
 }
