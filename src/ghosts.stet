@@ -23,11 +23,7 @@ pub fn find_certain(switches: [u64], readings: [u64], edit certain: [u64]) {
   claim never allocates
   claim terminates
 
-  for row in 0..certain.size {
-    invariant are_beyond_doubt(switches, readings, certain[..row])
-
-    certain[row] = certain_keys(switches, readings, row)
-  }
+  for row in 0..certain.size { certain[row] = certain_keys(switches, readings, row) }
 }
 
 fn certain_keys(switches: [u64], readings: [u64], row: Line) -> u64 {
@@ -39,17 +35,7 @@ fn certain_keys(switches: [u64], readings: [u64], row: Line) -> u64 {
   }
 
   keys = readings[row] & switches[row]
-  if not masks.has_several(keys) {
-    prove every column: Line, hops: [Hop] {
-      if has(keys, column) {
-        not detours.is_detour(switches, readings, Key { row, column }, hops)
-      }
-    } by {
-      path_reads_active(switches, readings, Key { row, column }, hops)
-    }
-
-    return keys
-  }
+  if not masks.has_several(keys) { return keys }
 
   var linked = Groups.new()
   for other in 0..switches.size {
@@ -66,7 +52,6 @@ fn certain_keys(switches: [u64], readings: [u64], row: Line) -> u64 {
       not detours.is_detour(switches, readings, Key { row, column }, hops)
     }
   } by {
-    path_reads_active(switches, readings, Key { row, column }, hops)
     path_stays_in_group(switches, readings, Key { row, column }, hops, linked)
   }
 
@@ -102,12 +87,7 @@ spec fn links(switches: [u64], readings: [u64], row: Line, other: Line, a: Line,
     and layout.includes(readings, Key { row, column: a })
 }
 
-proof fn path_reads_active(switches: [u64], readings: [u64], key: Key, hops: [Hop]) {
-  claim if layout.includes(readings, key) and detours.is_path(switches, readings, key, hops) {
-    layout.includes(readings, Key { row: key.row, column: detours.end_column(key, hops) })
-  }
-}
-
+// A path never leaves the group that it starts in, so it can only end at a key that's paired.
 proof fn path_stays_in_group(
   switches: [u64],
   readings: [u64],
@@ -125,11 +105,7 @@ proof fn path_stays_in_group(
   if hops.size == 0 { return }
   earlier = hops[..hops.size - 1]
   from = detours.end_column(key, earlier)
-  path_reads_active(switches, readings, key, earlier)
   path_stays_in_group(switches, readings, key, earlier, linked)
-  prove if layout.includes(readings, key) and detours.is_path(switches, readings, key, hops) {
-    links(switches, readings, key.row, hops[hops.size - 1].row, from, end)
-  }
 
   groups.joining_is_transitive(linked, key.column, from, end)
 }

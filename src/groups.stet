@@ -21,6 +21,7 @@ pub fn Groups.join(edit self, columns: u64) {
 
   var joined = columns, kept = 0
   for at in 0..@count {
+    // Each group that's done is either kept at the front or inside `joined`, and none overlap.
     invariant kept <= at and @count == old @count and are_disjoint(@all, kept)
     invariant every later in at..@count { @all[later] == (old @all)[later] }
     invariant every early in 0..kept, later in at..@count { (@all[early] & (old @all)[later]) == 0 }
