@@ -84,6 +84,16 @@ test "a key that's still held after release_all is debounced and pressed anew" {
   expect board.events_until(30ms) == [:press(key(0, 0))]
 }
 
+test "time that was counted toward a release doesn't count toward a press after release_all" {
+  var board = Keyboard.new("x")
+  board.grid.hold(key(0, 0), 0ms, 20ms)
+  board.grid.hold(key(0, 0), 23500us, 1s)
+  expect board.events_until(23ms) == [:press(key(0, 0))]
+  board.scanner.release_all()
+  expect board.events_until(29ms) == [:release(key(0, 0))]
+  expect board.events_until(30ms) == [:press(key(0, 0))]
+}
+
 test "a column that has no key is ignored, even if it floats" {
   var board = Keyboard.new("xx")
   board.grid.hold(key(0, 1), 0ms, 1s)
