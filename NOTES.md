@@ -14,3 +14,20 @@
 4. One stroke is one press, however the contact bounces within the debounce time.
 5. The keyboard never sleeps through my key, even one that I press just as it goes to sleep.
 6. A key repeats only while it's certain that I'm still holding it.
+
+## Other rules
+- A key has to read the same in at least two scans, even with a debounce time of 0. The time runs
+  from the end of the first to the start of the last, so the defaults report a clean press after 6
+  to 7 ms.
+- A held-back key waits out the debounce time from when it becomes certain.
+- Within one scan, releases come first, then presses, then a repeat. Each kind is in order of row
+  and then column.
+- The grid isn't scanned again until the last scan's presses and releases have been taken.
+- When the repeating key is released, an earlier key that's still held doesn't take over.
+- If the repeating key is in doubt for even one scan, its repeat delay starts again.
+- Repeats that a slow caller misses are dropped, and don't come in a burst.
+- After `release_all`, presses that weren't taken are dropped. If scanning goes on, a key that's
+  still held is debounced and pressed anew.
+- After a wake that finds no key, the scanner goes straight back to sleep.
+- Rows with no keys are never driven, and columns with no keys are ignored.
+- A map is refused if it has no keys, or if its rows differ in length.

@@ -31,7 +31,7 @@ pub port Grid {
   // Returns the columns that are connected to a driven row. Columns that have no key are ignored.
   read() -> u64
 
-  // The time since any fixed moment, such as power-on. It never goes back.
+  // The time since power-on, or some other fixed moment in the past. It never goes back.
   now() -> Duration
 
   // Returns when `now` has reached this time, which it may have already.
