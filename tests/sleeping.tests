@@ -1,4 +1,4 @@
-import ../keymatrix { Grid, Timing }
+import ../keymatrix { Event, Grid, Layout, Scanner, Timing }
 import ./runs { Keyboard, key }
 
 test "an idle scanner sleeps without reading the grid, until any key wakes it" (seed: u64) {
@@ -41,6 +41,46 @@ test "it doesn't sleep while a key is held, or while it owes a release" {
   expect board.listen_until(2s).map(one => (one.at.ms(), one.event))
     == [(1006, :release(key(0, 0)))]
   expect board.grid.time_asleep > 990ms
+}
+
+// Scans every millisecond, as a caller with its own schedule would, and takes no events.
+fn scan_until(edit board: Keyboard, end: Duration) {
+  with Grid = edit board.grid {
+    while Grid.now() < end {
+      board.scanner.scan()
+      _ = Grid.pause_until(Grid.now() + 1ms)
+    }
+  }
+}
+
+test "it isn't idle until the last release has been taken" {
+  var board = Keyboard.new("x", Timing { sleep_after: 0s })
+  board.grid.hold(key(0, 0), 0ms, 20ms)
+  expect board.events_until(10ms) == [:press(key(0, 0))]
+  scan_until(edit board, 50ms)
+  expect not board.scanner.is_idle()
+  expect board.scanner.next_event() == :release(key(0, 0))
+  expect board.scanner.is_idle()
+}
+
+test "a wait returns at once if there's a press or a release to take" {
+  var board = Keyboard.new("x", Timing { scan_every: 1s, sleep_after: 0s })
+  board.grid.hold(key(0, 0), 0ms, 20ms)
+  for (end, event) in [(10ms, Event.press(key(0, 0))), (50ms, Event.release(key(0, 0)))] {
+    scan_until(edit board, end)
+    before = board.grid.time
+    with Grid = edit board.grid { board.scanner.wait() }
+    expect board.grid.time == before and board.scanner.next_event() == event
+  }
+}
+
+test "a column that has no key doesn't keep it awake or wake it, even if it floats" {
+  // The scanner's map leaves out column 1, which is stuck active and then chatters.
+  var board = Keyboard.new("xx \n xx")
+  board.scanner = Scanner.new(Layout.parse("x. \n x."))
+  board.grid.hold(key(0, 1), 0ms, 500ms, bounce: 50ms)
+  expect board.events_until(1s) == [] and board.scanner.is_idle()
+  expect board.grid.time_asleep > 899ms and board.grid.reads == 103
 }
 
 test "it stays awake for sleep_after once the last key is up" {
