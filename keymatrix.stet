@@ -8,11 +8,11 @@ must only panic explicitly
 
 import ./src/debounce { Debouncer, Span }
 import ./src/detours
-import ./src/ghosts
 import ./src/layout
 import ./src/masks
 import ./src/repeater { Repeater }
 import ./src/reporter { Reporter }
+import ./src/snapshot { Snapshot }
 
 pub type Event = reporter.Event
 pub type Interval = repeater.Interval
@@ -64,15 +64,8 @@ pub data Timing {
 }
 
 pub type Scanner {
-  layout: Layout,
   timing: Timing,
-
-  // For each row, the columns that read closed in the last scan, and the keys among them that can't
-  // be ghosts.
-  readings: List<u64>,
-  certain: List<u64>,
-  is_any_closed: Bool = false,
-
+  seen: Snapshot,
   debouncers: List<Debouncer>,
   is_settling: Bool = false,
   reporter: Reporter,
@@ -83,14 +76,12 @@ pub type Scanner {
   active_at: Duration = 0s,
   next_scan: Duration = 0s,
 }
-  claim @readings.size == @layout.switches.size and @certain.size == @readings.size
-  claim @debouncers.size == @readings.size and @reporter.down.size == @readings.size
+  claim @debouncers.size == @seen.readings.size and @reporter.down.size == @seen.readings.size
   claim if @repeater.key is some(key) { layout.includes(@reporter.down, key) }
-  claim ghosts.are_beyond_doubt(@layout.switches, @readings, @certain)
 
   // Only a certain key is ever waiting to be pressed.
   claim every key: Key {
-    if @reporter.will_press(key) { layout.includes(@certain, key) }
+    if @reporter.will_press(key) { @seen.is_certain(key) }
   }
 
 pub fn Scanner.new(layout: Layout, timing: Timing = Timing {}) -> Scanner {
@@ -98,10 +89,8 @@ pub fn Scanner.new(layout: Layout, timing: Timing = Timing {}) -> Scanner {
 
   rows = layout.switches.size
   Scanner {
-    layout,
     timing,
-    readings: List.filled(rows, u64(0)),
-    certain: List.filled(rows, u64(0)),
+    seen: Snapshot.new(layout),
     debouncers: List.filled(rows, Debouncer.new()),
     reporter: Reporter.new(rows),
     repeater: Repeater.new(timing.repeat),
@@ -113,7 +102,7 @@ pub fn Scanner.new(layout: Layout, timing: Timing = Timing {}) -> Scanner {
 pub fn Scanner.poll(edit self) -> Event? fails NoAnswer uses Grid {
   claim reporter.is_step(old @reporter.down, if succeeds { result } else { none }, @reporter.down)
   claim if succeeds and result is some(:press(key)) {
-    detours.is_beyond_doubt(@layout.switches, @readings, key)
+    detours.is_beyond_doubt(@seen.layout.switches, @seen.readings, key)
   }
 
   if @next_event() is some(event) { return event }
@@ -126,20 +115,20 @@ pub fn Scanner.poll(edit self) -> Event? fails NoAnswer uses Grid {
 // returns at once if there's a press or a release to take.
 pub fn Scanner.wait(self) fails NoAnswer uses Grid {
   // It only sleeps once it has driven every row, then armed every column, and then read no key.
-  claim before Grid.drive(rows) { rows == @layout.used_rows }
-  claim before Grid.arm(columns) { columns == @layout.used_columns and Grid.drive called }
+  claim before Grid.drive(rows) { rows == @seen.layout.used_rows }
+  claim before Grid.arm(columns) { columns == @seen.layout.used_columns and Grid.drive called }
   claim before Grid.read() { Grid.arm called }
   claim before Grid.wait_for_interrupt() {
     Grid.arm.calls.size == 1
       and Grid.disarm never called
       and last Grid.read returned columns
-      and (columns & @layout.used_columns) == 0
+      and (columns & @seen.layout.used_columns) == 0
   }
 
   claim Grid.disarm.calls.size == Grid.arm.calls.size
 
   if @reporter.has_due { return }
-  if @is_idle() { return sleep(@layout) }
+  if @is_idle() { return sleep(@seen.layout) }
   :done = Grid.pause_until(@next_scan) else fail NoAnswer {}
 }
 
@@ -154,20 +143,24 @@ pub fn Scanner.scan(edit self) uses Grid {
   @next_scan = start + @timing.scan_every
 
   // Most scans find what the last one did, and have nothing more to do.
-  has_changed = @read_grid()
-  if @is_any_closed { @active_at = start }
-  if has_changed or @is_settling { @settle(Span { start, end: Grid.now() }) }
+  has_changed = @seen.refresh()
+  if @seen.is_any_closed { @active_at = start }
+  if has_changed or @is_settling {
+    span = Span { start, end: Grid.now() }
+    @is_settling = settle(@seen, edit @debouncers, edit @reporter, span, @timing.debounce)
+  }
 
   // A key that's in a loop reads closed even after it's let go, so doubt starts its delay again.
-  if @repeater.key is some(key) and not layout.includes(@certain, key) {
-    @repeater.start(key, start)
-  }
+  if @repeater.key is some(key) and not @seen.is_certain(key) { @repeater.start(key, start) }
 }
 
 // Takes one of the events that the last scan found. It doesn't touch the grid.
 pub fn Scanner.next_event(edit self) -> Event? {
   claim reporter.is_step(old @reporter.down, result, @reporter.down)
-  claim if result is some(:press(key)) { detours.is_beyond_doubt(@layout.switches, @readings, key) }
+  claim if result is some(:press(key)) {
+    detours.is_beyond_doubt(@seen.layout.switches, @seen.readings, key)
+  }
+
   claim if old @reporter.has_due { result is some(:press(_) | :release(_)) }
   claim never allocates
 
@@ -193,16 +186,16 @@ pub fn Scanner.is_down(self, key: Key) -> Bool { layout.includes(@reporter.down,
 // Whether this key read closed in the last scan, but isn't being pressed because it could be a
 // ghost.
 pub fn Scanner.is_held_back(self, key: Key) -> Bool {
-  @layout.has(key)
-    and layout.includes(@readings, key)
-    and not layout.includes(@certain, key)
+  @seen.layout.has(key)
+    and @seen.reads_closed(key)
+    and not @seen.is_certain(key)
     and not @is_down(key)
 }
 
 // Whether the keys have all been up for long enough that the next wait will sleep.
 pub fn Scanner.is_idle(self) -> Bool {
   sleep_after = @timing.sleep_after else return false
-  is_busy = @is_any_closed or @is_settling or @reporter.has_due
+  is_busy = @seen.is_any_closed or @is_settling or @reporter.has_due
   not is_busy and @scanned_at - @active_at >= sleep_after
 }
 
@@ -217,48 +210,26 @@ fn sleep(map: Layout) fails NoAnswer {
   if not is_woken { fail NoAnswer {} }
 }
 
-// Brings `readings` and `certain` up to date, and returns whether any row reads differently.
-fn Scanner.read_grid(edit self) -> Bool {
-  require not @reporter.has_due
-
-  // If every switch was open, one read of all the rows together shows whether they still are.
-  if not @is_any_closed and read_rows(@layout, @layout.used_rows) == 0 { return false }
-  var changes: u64 = 0, closed: u64 = 0
-  for row, switches in @layout.switches {
-    invariant @readings.size == old @readings.size and (changes != 0 or @readings == old @readings)
-
-    if switches == 0 { continue }
-    reading = read_rows(@layout, masks.only(row))
-    changes |= reading ^ @readings[row]
-    closed |= reading
-    @readings[row] = reading
-  }
-
-  @is_any_closed = closed != 0
-  if changes != 0 {
-    ghosts.find_certain(@layout.switches, @readings, edit @certain)
-  }
-
-  changes != 0
-}
-
-fn read_rows(map: Layout, rows: u64) -> u64 {
-  Grid.drive(rows)
-  Grid.read() & map.used_columns
-}
-
-fn Scanner.settle(edit self, scan: Span) {
+// Queues the changes that have lasted for `delay`, and returns whether any others are being timed.
+fn settle(
+  seen: Snapshot,
+  edit debouncers: [Debouncer],
+  edit reports: Reporter,
+  scan: Span,
+  delay: Duration,
+) -> Bool {
+  require debouncers.size == seen.readings.size, reports.down.size == debouncers.size
   claim never allocates
 
   var waiting: u64 = 0
-  for row in 0..@debouncers.size {
+  for row in 0..debouncers.size {
     // What's debounced is being certain, and not just reading closed. Otherwise a ghost would get
     // through in any one scan that missed its loop.
-    down = @reporter.down[row]
-    changed = (@certain[row] & ~down) | (down & ~@readings[row])
-    @reporter.queue(row, @debouncers[row].settle(changed, scan, @timing.debounce))
-    waiting |= @debouncers[row].waiting
+    down = reports.down[row]
+    changed = (seen.certain[row] & ~down) | (down & ~seen.readings[row])
+    reports.queue(row, debouncers[row].settle(changed, scan, delay))
+    waiting |= debouncers[row].waiting
   }
 
-  @is_settling = waiting != 0
+  waiting != 0
 }

@@ -1,0 +1,57 @@
+// What the last scan saw. This is the only module that turns the pins into keys.
+import ../keymatrix { Grid }
+import ./ghosts
+import ./layout { Key, Layout }
+import ./masks
+
+pub type Snapshot {
+  pub readonly layout: Layout,
+
+  // For each row, the columns that read closed, and the keys among them that can't be ghosts.
+  pub readonly readings: List<u64>,
+  pub readonly certain: List<u64>,
+  pub readonly is_any_closed: Bool = false,
+}
+  claim @readings.size == @layout.switches.size and @certain.size == @readings.size
+  claim ghosts.are_beyond_doubt(@layout.switches, @readings, @certain)
+
+// Makes a snapshot in which every switch is open.
+pub fn Snapshot.new(layout: Layout) -> Snapshot {
+  open = List.filled(layout.switches.size, u64(0))
+  Snapshot { layout, readings: open, certain: open }
+}
+
+// Reads the grid, and returns whether any row reads differently.
+pub fn Snapshot.refresh(edit self) -> Bool uses Grid {
+  claim @layout == old @layout
+  claim result or (@readings == old @readings and @certain == old @certain)
+
+  // If every switch was open, one read of all the rows together shows whether they still are.
+  if not @is_any_closed and read_rows(@layout, @layout.used_rows) == 0 { return false }
+  var changes: u64 = 0, closed: u64 = 0
+  for row, switches in @layout.switches {
+    invariant @readings.size == old @readings.size and (changes != 0 or @readings == old @readings)
+
+    if switches == 0 { continue }
+    reading = read_rows(@layout, masks.only(row))
+    changes |= reading ^ @readings[row]
+    closed |= reading
+    @readings[row] = reading
+  }
+
+  @is_any_closed = closed != 0
+  if changes != 0 {
+    ghosts.find_certain(@layout.switches, @readings, edit @certain)
+  }
+
+  changes != 0
+}
+
+fn read_rows(map: Layout, rows: u64) -> u64 {
+  Grid.drive(rows)
+  Grid.read() & map.used_columns
+}
+
+pub fn Snapshot.reads_closed(self, key: Key) -> Bool { layout.includes(@readings, key) }
+
+pub fn Snapshot.is_certain(self, key: Key) -> Bool { layout.includes(@certain, key) }
