@@ -84,6 +84,9 @@ pub type Scanner {
     if @reporter.will_press(key) { @seen.is_certain(key) }
   }
 
+  // A key that's in doubt isn't due to repeat.
+  claim if @repeater.key is some(key) { @seen.is_certain(key) or @repeater.starts_at(@scanned_at) }
+
 pub fn Scanner.new(layout: Layout, timing: Timing = Timing {}) -> Scanner {
   claim every key: Key { not result.is_down(key) }
 
@@ -101,7 +104,7 @@ pub fn Scanner.new(layout: Layout, timing: Timing = Timing {}) -> Scanner {
 // that finds nothing new. It fails if the wait is canceled or breaks, and can be called again.
 pub fn Scanner.poll(edit self) -> Event? fails NoAnswer uses Grid {
   claim reporter.is_step(old @reporter.down, if succeeds { result } else { none }, @reporter.down)
-  claim if succeeds and result is some(:press(key)) {
+  claim if succeeds and result is some(:press(key) | :repeat(key)) {
     detours.is_beyond_doubt(@seen.layout.switches, @seen.readings, key)
   }
 
@@ -157,7 +160,7 @@ pub fn Scanner.scan(edit self) uses Grid {
 // Takes one of the events that the last scan found. It doesn't touch the grid.
 pub fn Scanner.next_event(edit self) -> Event? {
   claim reporter.is_step(old @reporter.down, result, @reporter.down)
-  claim if result is some(:press(key)) {
+  claim if result is some(:press(key) | :repeat(key)) {
     detours.is_beyond_doubt(@seen.layout.switches, @seen.readings, key)
   }
 

@@ -9,8 +9,16 @@ pub type Repeater {
   // This is none if keys don't repeat.
   rate: Repeat?,
   pub readonly key: Key? = none,
-  due_at: Duration = 0s,
+
+  // The next repeat comes `pause` after `since`. They aren't added up, because a sum of times is
+  // clamped, and at the end of the clock's range a repeat that was put off would still be due.
+  since: Duration = 0s,
+  pause: Interval = 1us,
 }
+  claim if @key is not none { @rate is not none }
+
+// Whether the key's delay began at this time, so that it can't repeat yet.
+pub spec fn Repeater.starts_at(self, now: Duration) -> Bool { @since == now }
 
 pub fn Repeater.new(rate: Repeat?) -> Repeater { Repeater { rate } }
 
@@ -18,7 +26,7 @@ pub fn Repeater.new(rate: Repeat?) -> Repeater { Repeater { rate } }
 pub fn Repeater.start(edit self, key: Key, now: Duration) {
   rate = @rate else return
   @key = key
-  @due_at = now + rate.delay
+  (@since, @pause) = (now, rate.delay)
 }
 
 pub fn Repeater.stop(edit self, key: Key) {
@@ -29,10 +37,10 @@ pub fn Repeater.stop(edit self, key: Key) {
 pub fn Repeater.next(edit self, now: Duration) -> Key? {
   key = try @key
   rate = try @rate
-  if now < @due_at { return none }
+  if now - @since < @pause { return none }
 
   // A repeat that's a little late keeps the rhythm. After a long gap, the missed ones are dropped.
-  @due_at += rate.interval
-  if @due_at <= now { @due_at = now + rate.interval }
+  (@since, @pause) = (@since + @pause, rate.interval)
+  if now - @since >= @pause { @since = now }
   key
 }

@@ -29,6 +29,18 @@ test "a key doesn't repeat while a loop could be hiding its release" {
   expect board.events_until(505ms) == [:repeat(key(0, 0))]
 }
 
+test "a key that's let go doesn't repeat, even when the clock can't go any further" {
+  var board = Keyboard.new("x", quick)
+  board.grid.hold(key(0, 0), 0ms, 1s)
+  expect board.events_until(50ms) == [:press(key(0, 0))]
+  with Grid = edit board.grid {
+    _ = Grid.pause_until(Duration.from_seconds(Int.max_value()))
+    board.scanner.scan()
+  }
+
+  expect board.scanner.next_event() is none
+}
+
 test "a caller that stalls gets one repeat, and not a burst" {
   var board = Keyboard.new("x", quick)
   board.grid.hold(key(0, 0), 0ms, 10s)
