@@ -24,4 +24,10 @@ pub fn first(mask: u64) -> Line {
   mask.trailing_zeros()
 }
 
-pub fn without_first(mask: u64) -> u64 { mask & (mask -% 1) }
+pub fn without_first(mask: u64) -> u64 {
+  claim every line in 0..64 {
+    has(result, line) == (has(mask, line) and line != mask.trailing_zeros())
+  } by bits
+
+  mask & (mask -% 1)
+}
