@@ -6,7 +6,7 @@ pub module
 
 must only panic explicitly
 
-import ./src/debounce { Debouncer, Span }
+import ./src/debounce { Debouncer, Span, is_debounced }
 import ./src/detours
 import ./src/layout
 import ./src/masks
@@ -75,6 +75,9 @@ pub type Scanner {
   scanned_at: Duration = 0s,
   active_at: Duration = 0s,
   next_scan: Duration = 0s,
+
+  // Whether `release_all` has been called since the last scan.
+  is_releasing_all: ProofOnly<Bool> = proof_only(false),
 }
   claim @debouncers.size == @seen.readings.size and @reporter.down.size == @seen.readings.size
   claim if @repeater.key is some(key) { layout.includes(@reporter.down, key) }
@@ -84,8 +87,31 @@ pub type Scanner {
     if @reporter.will_press(key) { @seen.is_certain(key) }
   }
 
+  // Apart from `release_all`, only a key that reads open is ever waiting to be released.
+  claim every key: Key {
+    if @reporter.will_release(key) { not @seen.reads_closed(key) or @is_releasing_all }
+  }
+
+  claim if @is_releasing_all { @is_settling }
+
+  // No change is overlooked. Unless some key is being timed, every change has been queued.
+  claim @is_settling or every key: Key {
+    timer(@debouncers, key) is none
+      and if has_changed(@seen, @reporter.down, key) { @reporter.is_due(key) }
+  }
+
   // A key that's in doubt isn't due to repeat.
   claim if @repeater.key is some(key) { @seen.is_certain(key) or @repeater.starts_at(@scanned_at) }
+
+// Whether the last scan disagrees with what the caller has been told: a key that's up is certain,
+// or one that's down reads open.
+spec fn has_changed(seen: Snapshot, down: [u64], key: Key) -> Bool {
+  if layout.includes(down, key) { not seen.reads_closed(key) } else { seen.is_certain(key) }
+}
+
+spec fn timer(debouncers: [Debouncer], key: Key) -> Duration? {
+  if key.row < debouncers.size { debouncers[key.row].timer(key.column) } else { none }
+}
 
 pub fn Scanner.new(layout: Layout, timing: Timing = Timing {}) -> Scanner {
   claim every key: Key { not result.is_down(key) }
@@ -106,6 +132,10 @@ pub fn Scanner.poll(edit self) -> Event? fails NoAnswer uses Grid {
   claim reporter.is_step(old @reporter.down, if succeeds { result } else { none }, @reporter.down)
   claim if succeeds and result is some(:press(key) | :repeat(key)) {
     detours.is_beyond_doubt(@seen.layout.switches, @seen.readings, key)
+  }
+
+  claim if succeeds and result is some(:release(key)) {
+    not @seen.reads_closed(key) or old @is_releasing_all
   }
 
   if @next_event() is some(event) { return event }
@@ -139,16 +169,38 @@ pub fn Scanner.wait(self) fails NoAnswer uses Grid {
 // scan's presses and releases have been taken, so that none of them can be overwritten.
 pub fn Scanner.scan(edit self) uses Grid {
   claim @reporter.down == old @reporter.down
+  claim if old @reporter.has_due { identical(self, old self) and Grid.read never called }
+
+  // An event is queued for just those keys whose change has lasted for the debounce time.
+  claim if not old @reporter.has_due {
+    last Grid.now returned end and every key: Key {
+      is_debounced(
+        timer(old @debouncers, key),
+        has_changed(@seen, @reporter.down, key),
+        Span { start: @scanned_at, end },
+        @timing.debounce,
+        @reporter.is_due(key),
+        timer(@debouncers, key),
+      )
+    }
+  }
+
+  claim if not old @reporter.has_due {
+    Grid.now.calls[0].result == @scanned_at
+      and @next_scan == @scanned_at + @timing.scan_every
+      and not @is_releasing_all
+  }
 
   if @reporter.has_due { return }
+  @is_releasing_all = proof_only(false)
   start = Grid.now()
   @scanned_at = start
   @next_scan = start + @timing.scan_every
 
   // Most scans find what the last one did, and have nothing more to do.
-  has_changed = @seen.refresh()
+  is_different = @seen.refresh()
   if @seen.is_any_closed { @active_at = start }
-  if has_changed or @is_settling {
+  if is_different or @is_settling {
     span = Span { start, end: Grid.now() }
     @is_settling = settle(@seen, edit @debouncers, edit @reporter, span, @timing.debounce)
   }
@@ -164,7 +216,17 @@ pub fn Scanner.next_event(edit self) -> Event? {
     detours.is_beyond_doubt(@seen.layout.switches, @seen.readings, key)
   }
 
+  claim if result is some(:release(key)) { not @seen.reads_closed(key) or @is_releasing_all }
   claim if old @reporter.has_due { result is some(:press(_) | :release(_)) }
+
+  // Nothing that's queued is lost, and no timer is disturbed.
+  claim every key: Key {
+    (old @reporter).is_due(key)
+      == (@reporter.is_due(key) or result == :press(key) or result == :release(key))
+  }
+
+  claim @debouncers == old @debouncers and identical(@seen, old @seen)
+  claim @is_releasing_all == old @is_releasing_all
   claim never allocates
 
   event = @reporter.next() else return :repeat(try @repeater.next(@scanned_at))
@@ -181,6 +243,7 @@ pub fn Scanner.release_all(edit self) {
   @reporter.release_all()
   @debouncers.fill(Debouncer.new())
   @is_settling = true
+  @is_releasing_all = proof_only(true)
 }
 
 // Whether you've been given this key's press, and not yet its release.
@@ -222,10 +285,44 @@ fn settle(
   delay: Duration,
 ) -> Bool {
   require debouncers.size == seen.readings.size, reports.down.size == debouncers.size
+  proved require not reports.has_due
+  claim reports.down == old reports.down
+  claim every key: Key {
+    is_debounced(
+      timer(old debouncers, key),
+      has_changed(seen, reports.down, key),
+      scan,
+      delay,
+      reports.is_due(key),
+      timer(debouncers, key),
+    )
+  }
+
+  claim result or every key: Key { timer(debouncers, key) is none }
   claim never allocates
 
   var waiting: u64 = 0
   for row in 0..debouncers.size {
+    invariant reports.down == old reports.down
+    invariant every later in row..debouncers.size {
+      debouncers[later] == (old debouncers)[later] and reports.due[later] == 0
+    }
+
+    invariant every key: Key {
+      if key.row < row {
+        is_debounced(
+          timer(old debouncers, key),
+          has_changed(seen, reports.down, key),
+          scan,
+          delay,
+          reports.is_due(key),
+          timer(debouncers, key),
+        )
+      }
+    }
+
+    invariant waiting != 0 or every done in 0..row { debouncers[done].waiting == 0 }
+
     // What's debounced is being certain, and not just reading closed. Otherwise a ghost would get
     // through in any one scan that missed its loop.
     down = reports.down[row]

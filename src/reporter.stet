@@ -34,8 +34,14 @@ spec fn flips(before: [u64], key: Key, after: [u64]) -> Bool {
   }
 }
 
+pub spec fn Reporter.is_due(self, key: Key) -> Bool { layout.includes(@due, key) }
+
 pub spec fn Reporter.will_press(self, key: Key) -> Bool {
-  layout.includes(@due, key) and not layout.includes(@down, key)
+  @is_due(key) and not layout.includes(@down, key)
+}
+
+pub spec fn Reporter.will_release(self, key: Key) -> Bool {
+  @is_due(key) and layout.includes(@down, key)
 }
 
 pub fn Reporter.new(rows: Size) -> Reporter {
@@ -63,8 +69,13 @@ pub fn Reporter.next(edit self) -> Event? {
   claim is_step(old @down, result, @down)
   claim (result is not none) == old @has_due
   claim if result is some(:press(key)) { (old self).will_press(key) }
+  claim if result is some(:release(key)) { (old self).will_release(key) }
   claim every key: Key {
     if @will_press(key) { (old self).will_press(key) }
+  }
+
+  claim every key: Key {
+    @is_due(key) == ((old self).is_due(key) and result != :press(key) and result != :release(key))
   }
 
   if not @has_due { return none }

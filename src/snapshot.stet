@@ -14,6 +14,10 @@ pub type Snapshot {
 }
   claim @readings.size == @layout.switches.size and @certain.size == @readings.size
   claim ghosts.are_beyond_doubt(@layout.switches, @readings, @certain)
+  claim @is_any_closed == @readings.any(columns => columns != 0)
+  claim every row, switches in @layout.switches {
+    if switches == 0 { @readings[row] == 0 }
+  }
 
 // Makes a snapshot in which every switch is open.
 pub fn Snapshot.new(layout: Layout) -> Snapshot {
@@ -31,6 +35,10 @@ pub fn Snapshot.refresh(edit self) -> Bool uses Grid {
   var changes: u64 = 0, closed: u64 = 0
   for row, switches in @layout.switches {
     invariant @readings.size == old @readings.size and (changes != 0 or @readings == old @readings)
+    invariant (closed != 0) == any done in 0..row { @readings[done] != 0 }
+    invariant every at, keys in @layout.switches {
+      if keys == 0 { @readings[at] == 0 }
+    }
 
     if switches == 0 { continue }
     reading = read_rows(@layout, masks.only(row))
