@@ -160,6 +160,27 @@ pub fn Scanner.wait(self) fails NoAnswer uses Grid {
 
   claim Grid.disarm.calls.size == Grid.arm.calls.size
 
+  // No key is left down during a sleep.
+  claim before Grid.wait_for_interrupt() {
+    every key: Key { not @is_down(key) }
+  }
+
+  // It parks the grid just when it's idle, and then sleeps unless it reads a key. Otherwise it
+  // pauses until the next scan, unless there's an event to take.
+  claim (Grid.arm called) == @is_idle()
+  claim if succeeds and @is_idle() {
+    last Grid.read returned columns
+      and (Grid.wait_for_interrupt called) == ((columns & @seen.layout.used_columns) == 0)
+  }
+
+  claim (Grid.pause_until called) == not (@is_idle() or @reporter.has_due)
+  claim before Grid.pause_until(time) { time == @next_scan }
+
+  // It only fails if a wait does.
+  claim succeeds
+    == ((Grid.pause_until never called or Grid.pause_until returned :done)
+      and (Grid.wait_for_interrupt never called or Grid.wait_for_interrupt returned :woken))
+
   if @reporter.has_due { return }
   if @is_idle() { return sleep(@seen.layout) }
   :done = Grid.pause_until(@next_scan) else fail NoAnswer {}
@@ -260,6 +281,12 @@ pub fn Scanner.is_held_back(self, key: Key) -> Bool {
 
 // Whether the keys have all been up for long enough that the next wait will sleep.
 pub fn Scanner.is_idle(self) -> Bool {
+  claim if result {
+    every key: Key {
+      not (@is_down(key) or @seen.reads_closed(key) or @reporter.is_due(key))
+    }
+  }
+
   sleep_after = @timing.sleep_after else return false
   is_busy = @seen.is_any_closed or @is_settling or @reporter.has_due
   not is_busy and @scanned_at - @active_at >= sleep_after
