@@ -19,6 +19,8 @@ pub fn Groups.join(edit self, columns: u64) {
     if (old self).joins(a, b) or (has(columns, a) and has(columns, b)) { @joins(a, b) }
   }
 
+  claim @adds_only(old self, columns)
+
   var joined = columns, kept = 0
   for at in 0..@count {
     // Each group that's done is either kept at the front or inside `joined`, and none overlap.
@@ -32,7 +34,20 @@ pub fn Groups.join(edit self, columns: u64) {
       ((old @all)[done] & ~joined) == 0 or any early in 0..kept { @all[early] == (old @all)[done] }
     }
 
+    // Nothing else gets into a group.
+    invariant every early in 0..kept {
+      any done in 0..at { @all[early] == (old @all)[done] }
+    }
+
+    invariant every a: Line {
+      if has(joined, a) { (old self).touches(a, columns) }
+    }
+
     group = @all[at]
+    prove if (group & columns) != 0 {
+      has(group, masks.first(group & columns)) and has(columns, masks.first(group & columns))
+    }
+
     if (group & columns) != 0 {
       joined |= group
     } else {
@@ -51,10 +66,18 @@ pub fn Groups.paired(self, columns: u64) -> u64 {
     if a != b and has(columns, a) and has(columns, b) and @joins(a, b) { has(result, a) }
   }
 
+  claim every a: Line {
+    if has(result, a) { @has_partner(a, columns) }
+  }
+
   var paired: u64 = 0
   for at in 0..@count {
     invariant every done in 0..at, a: Line {
       if masks.has_several(@all[done] & columns) and has(@all[done] & columns, a) { has(paired, a) }
+    }
+
+    invariant every a: Line {
+      if has(paired, a) { @has_partner(a, columns) }
     }
 
     together = @all[at] & columns
@@ -66,6 +89,25 @@ pub fn Groups.paired(self, columns: u64) -> u64 {
 
 pub spec fn Groups.joins(self, a: Line, b: Line) -> Bool {
   any at in 0..@count { has(@all[at], a) and has(@all[at], b) }
+}
+
+// Whether any two columns that weren't joined before are joined by way of these.
+pub spec fn Groups.adds_only(self, before: Groups, columns: u64) -> Bool {
+  every a: Line, b: Line {
+    if @joins(a, b) {
+      before.joins(a, b) or (before.touches(a, columns) and before.touches(b, columns))
+    }
+  }
+}
+
+// Whether a column is one of these, or is in a group with one.
+pub spec fn Groups.touches(self, a: Line, columns: u64) -> Bool {
+  has(columns, a) or any b: Line { has(columns, b) and @joins(a, b) }
+}
+
+// Whether a column is in a group with another one of these.
+pub spec fn Groups.has_partner(self, a: Line, columns: u64) -> Bool {
+  any b: Line { b != a and has(columns, b) and @joins(a, b) }
 }
 
 pub proof fn joining_is_transitive(groups: Groups, a: Line, b: Line, c: Line) {

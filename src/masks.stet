@@ -15,6 +15,14 @@ pub fn has_several(mask: u64) -> Bool {
     if a != b and has(mask, a) and has(mask, b) { result }
   } by bits
 
+  claim if result {
+    mask != 0
+      and without_first(mask) != 0
+      and first(mask) != first(without_first(mask))
+      and has(mask, first(mask))
+      and has(mask, first(without_first(mask)))
+  }
+
   without_first(mask) != 0
 }
 

@@ -13,7 +13,7 @@ pub type Snapshot {
   pub readonly is_any_closed: Bool = false,
 }
   claim @readings.size == @layout.switches.size and @certain.size == @readings.size
-  claim ghosts.are_beyond_doubt(@layout.switches, @readings, @certain)
+  claim ghosts.match_detours(@layout.switches, @readings, @certain)
   claim @is_any_closed == @readings.any(columns => columns != 0)
   claim every row, switches in @layout.switches {
     if switches == 0 { @readings[row] == 0 }
