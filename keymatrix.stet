@@ -192,6 +192,10 @@ pub fn Scanner.scan(edit self) uses Grid {
   claim @reporter.down == old @reporter.down
   claim if old @reporter.has_due { identical(self, old self) and Grid.read never called }
 
+  // The readings are the grid's.
+  claim before Grid.read() { Grid.drive.calls.size == Grid.read.calls.size + 1 }
+  claim if not old @reporter.has_due { @seen.is_from(Grid.drive.calls, Grid.read.calls) }
+
   // An event is queued for just those keys whose change has lasted for the debounce time.
   claim if not old @reporter.has_due {
     last Grid.now returned end and every key: Key {

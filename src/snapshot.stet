@@ -29,6 +29,8 @@ pub fn Snapshot.new(layout: Layout) -> Snapshot {
 pub fn Snapshot.refresh(edit self) -> Bool uses Grid {
   claim @layout == old @layout
   claim result or (@readings == old @readings and @certain == old @certain)
+  claim before Grid.read() { Grid.drive.calls.size == Grid.read.calls.size + 1 }
+  claim @is_from(Grid.drive.calls, Grid.read.calls)
 
   // If every switch was open, one read of all the rows together shows whether they still are.
   if not @is_any_closed and read_rows(@layout, @layout.used_rows) == 0 { return false }
@@ -38,6 +40,12 @@ pub fn Snapshot.refresh(edit self) -> Bool uses Grid {
     invariant (closed != 0) == any done in 0..row { @readings[done] != 0 }
     invariant every at, keys in @layout.switches {
       if keys == 0 { @readings[at] == 0 }
+    }
+
+    invariant Grid.drive.calls.size == Grid.read.calls.size
+    invariant every done in 0..row {
+      @layout.switches[done] == 0
+        or was_read(@layout, Grid.drive.calls, Grid.read.calls, masks.only(done), @readings[done])
     }
 
     if switches == 0 { continue }
@@ -58,6 +66,35 @@ pub fn Snapshot.refresh(edit self) -> Bool uses Grid {
 fn read_rows(map: Layout, rows: u64) -> u64 {
   Grid.drive(rows)
   Grid.read() & map.used_columns
+}
+
+// Whether each row's reading is what the pins gave while just that row was driven, or is empty
+// because they gave nothing while every row was.
+pub spec fn Snapshot.is_from(
+  self,
+  drives: [CallOf<Grid.drive>],
+  reads: [CallOf<Grid.read>],
+) -> Bool {
+  every row, reading in @readings {
+    @layout.switches[row] == 0
+      or was_read(@layout, drives, reads, masks.only(row), reading)
+      or (reading == 0 and was_read(@layout, drives, reads, @layout.used_rows, 0))
+  }
+}
+
+// Drives and reads take turns, so each read goes with the drive in the same position.
+spec fn was_read(
+  map: Layout,
+  drives: [CallOf<Grid.drive>],
+  reads: [CallOf<Grid.read>],
+  rows: u64,
+  columns: u64,
+) -> Bool {
+  any at in 0..min(drives.size, reads.size) {
+    drives[at].args.rows == rows
+      and reads[at].result is some(pins)
+      and (pins & map.used_columns) == columns
+  }
 }
 
 pub fn Snapshot.reads_closed(self, key: Key) -> Bool { layout.includes(@readings, key) }
