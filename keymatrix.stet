@@ -12,7 +12,7 @@ import ./src/layout
 import ./src/masks
 import ./src/repeater { Repeater }
 import ./src/reporter { Reporter }
-import ./src/snapshot { Snapshot }
+import ./src/snapshot { Snapshot, pins_show }
 
 pub type Event = reporter.Event
 pub type Interval = repeater.Interval
@@ -138,6 +138,21 @@ pub fn Scanner.poll(edit self) -> Event? fails NoAnswer uses Grid {
     not @seen.reads_closed(key) or old @is_releasing_all
   }
 
+  // If it scans a grid on which nothing moves, it only presses or repeats a key that's really
+  // held, and only releases one that really isn't.
+  claim before Grid.read() { Grid.drive.calls.size == Grid.read.calls.size + 1 }
+  claim every closed: List<u64> {
+    if succeeds
+        and Grid.read called
+        and pins_show(@seen.layout, closed, Grid.drive.calls, Grid.read.calls) {
+      match result {
+        some(:press(key) | :repeat(key)) => layout.includes(closed, key)
+        some(:release(key)) => not layout.includes(closed, key)
+        none => true
+      }
+    }
+  }
+
   if @next_event() is some(event) { return event }
   @wait()
   @scan()
@@ -195,6 +210,17 @@ pub fn Scanner.scan(edit self) uses Grid {
   // The readings are the grid's.
   claim before Grid.read() { Grid.drive.calls.size == Grid.read.calls.size + 1 }
   claim if not old @reporter.has_due { @seen.is_from(Grid.drive.calls, Grid.read.calls) }
+
+  // If nothing moves during the scan, a switch that's really open isn't certain, and one that's
+  // really closed is, unless the other switches that read closed could explain it.
+  claim every closed: List<u64> {
+    if not old @reporter.has_due
+        and pins_show(@seen.layout, closed, Grid.drive.calls, Grid.read.calls) {
+      @seen.is_right_about(closed)
+    }
+  } by {
+    snapshot.still_pins_are_read_right(@seen, closed, Grid.drive.calls, Grid.read.calls)
+  }
 
   // An event is queued for just those keys whose change has lasted for the debounce time.
   claim if not old @reporter.has_due {

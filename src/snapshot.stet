@@ -1,8 +1,11 @@
 // What the last scan saw. This is the only module that turns the pins into keys.
+part proofs/snapshot
+
 import ../keymatrix { Grid }
 import ./ghosts
 import ./layout { Key, Layout }
 import ./masks
+import ./wiring
 
 pub type Snapshot {
   pub readonly layout: Layout,
@@ -68,6 +71,10 @@ fn read_rows(map: Layout, rows: u64) -> u64 {
   Grid.read() & map.used_columns
 }
 
+pub fn Snapshot.reads_closed(self, key: Key) -> Bool { layout.includes(@readings, key) }
+
+pub fn Snapshot.is_certain(self, key: Key) -> Bool { layout.includes(@certain, key) }
+
 // Whether each row's reading is what the pins gave while just that row was driven, or is empty
 // because they gave nothing while every row was.
 pub spec fn Snapshot.is_from(
@@ -97,6 +104,30 @@ spec fn was_read(
   }
 }
 
-pub fn Snapshot.reads_closed(self, key: Key) -> Bool { layout.includes(@readings, key) }
+// Whether the pins answered as a grid with no diodes would, if just the switches in `closed` were
+// closed throughout. A column that has no key may read as anything.
+pub spec fn pins_show(
+  map: Layout,
+  closed: [u64],
+  drives: [CallOf<Grid.drive>],
+  reads: [CallOf<Grid.read>],
+) -> Bool {
+  wiring.is_subset(closed, map.switches) and every at in 0..min(drives.size, reads.size) {
+    if reads[at].result is some(pins) {
+      wiring.are_active(closed, drives[at].args.rows, pins & map.used_columns)
+    }
+  }
+}
 
-pub fn Snapshot.is_certain(self, key: Key) -> Bool { layout.includes(@certain, key) }
+// Whether every closed switch reads closed, and the certain keys are the closed ones that the other
+// switches that read closed couldn't explain.
+pub spec fn Snapshot.is_right_about(self, closed: [u64]) -> Bool {
+  wiring.is_still(@layout.switches, closed, @readings)
+    and wiring.is_subset(closed, @readings)
+    and wiring.is_subset(@certain, closed)
+    and every key: Key, others: List<u64> {
+      if wiring.are_the_others(@layout.switches, @readings, key, others) {
+        @is_certain(key) == (layout.includes(closed, key) and not wiring.conducts(others, key))
+      }
+    }
+}

@@ -5,7 +5,7 @@ part proofs/wiring
 
 import ./detours { Hop, Route, is_beyond_doubt, leads_to }
 import ./layout { Key, includes }
-import ./masks { Line }
+import ./masks { Line, has }
 
 // Whether driving a crossing's row makes its column active.
 pub spec fn conducts(closed: [u64], crossing: Key) -> Bool {
@@ -24,6 +24,14 @@ spec fn carries(closed: [u64], crossing: Key, hops: [Hop]) -> Bool {
 
 spec fn bridges(closed: [u64], row: Line, a: Line, b: Line) -> Bool {
   includes(closed, Key { row, column: a }) and includes(closed, Key { row, column: b })
+}
+
+// Whether these are the columns that are active while these rows are driven.
+pub spec fn are_active(closed: [u64], driven: u64, columns: u64) -> Bool {
+  every column: Line {
+    has(columns, column)
+      == any row: Line { has(driven, row) and conducts(closed, Key { row, column }) }
+  }
 }
 
 pub spec fn is_subset(keys: [u64], all: [u64]) -> Bool {

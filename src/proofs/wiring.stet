@@ -6,7 +6,7 @@ proof fn carrying_conducts(closed: [u64], crossing: Key, route: Route) {
   claim if carries(closed, crossing, route.hops) { conducts(closed, crossing) }
 }
 
-proof fn closed_switches_conduct(closed: [u64]) {
+pub proof fn closed_switches_conduct(closed: [u64]) {
   claim every key: Key {
     if includes(closed, key) { conducts(closed, key) }
   } by {
@@ -203,4 +203,35 @@ proof fn path_conducts(
   }
 
   bridge_conducts(others, Key { row: key.row, column: from }, hop)
+}
+
+pub proof fn conducting_row_has_a_switch(switches: [u64], closed: [u64], crossing: Key) {
+  require is_subset(closed, switches)
+  claim if conducts(closed, crossing) {
+    crossing.row < switches.size and switches[crossing.row] != 0
+  }
+
+  prove every route: Route {
+    if carries(closed, crossing, route.hops) {
+      crossing.row < switches.size and switches[crossing.row] != 0
+    }
+  } by {
+    route_starts_at_a_switch(switches, closed, crossing, route.hops)
+  }
+}
+
+proof fn route_starts_at_a_switch(switches: [u64], closed: [u64], crossing: Key, hops: [Hop]) {
+  require is_subset(closed, switches)
+  claim if carries(closed, crossing, hops) {
+    crossing.row < switches.size and switches[crossing.row] != 0
+  }
+
+  if hops.last() is some(hop) {
+    route_starts_at_a_switch(
+      switches,
+      closed,
+      Key { row: crossing.row, column: hop.column },
+      hops[..hops.size - 1],
+    )
+  }
 }
