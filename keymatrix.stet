@@ -103,6 +103,8 @@ pub type Scanner {
   // A key that's in doubt isn't due to repeat.
   claim if @repeater.key is some(key) { @seen.is_certain(key) or @repeater.starts_at(@scanned_at) }
 
+  claim every pub method { @timing == old @timing and @seen.layout == old @seen.layout }
+
 // Whether the last scan disagrees with what the caller has been told: a key that's up is certain,
 // or one that's down reads open.
 spec fn has_changed(seen: Snapshot, down: [u64], key: Key) -> Bool {
@@ -115,6 +117,7 @@ spec fn timer(debouncers: [Debouncer], key: Key) -> Duration? {
 
 pub fn Scanner.new(layout: Layout, timing: Timing = Timing {}) -> Scanner {
   claim every key: Key { not result.is_down(key) }
+  claim result.timing == timing and result.seen.layout == layout
 
   rows = layout.switches.size
   Scanner {
@@ -149,6 +152,21 @@ pub fn Scanner.poll(edit self) -> Event? fails NoAnswer uses Grid {
         some(:press(key) | :repeat(key)) => layout.includes(closed, key)
         some(:release(key)) => not layout.includes(closed, key)
         none => true
+      }
+    }
+  }
+
+  // It doesn't keep quiet. It only returns none after a scan in which every change was still inside
+  // its debounce time, and only fails if its wait does.
+  claim fails == (Scanner.wait failed _)
+  claim if old @reporter.has_due { succeeds and result is some(:press(_) | :release(_)) }
+  claim if succeeds and result is none {
+    Grid.read called and every key: Key {
+      if has_changed(@seen, @reporter.down, key) {
+        match timer(old @debouncers, key) {
+          some(since) => timer(@debouncers, key) == since and @scanned_at - since < @timing.debounce
+          none => timer(@debouncers, key) is not none
+        }
       }
     }
   }
@@ -209,7 +227,9 @@ pub fn Scanner.scan(edit self) uses Grid {
 
   // The readings are the grid's.
   claim before Grid.read() { Grid.drive.calls.size == Grid.read.calls.size + 1 }
-  claim if not old @reporter.has_due { @seen.is_from(Grid.drive.calls, Grid.read.calls) }
+  claim if not old @reporter.has_due {
+    Grid.read called and @seen.is_from(Grid.drive.calls, Grid.read.calls)
+  }
 
   // If nothing moves during the scan, a switch that's really open isn't certain, and one that's
   // really closed is, unless the other switches that read closed could explain it.
@@ -277,7 +297,8 @@ pub fn Scanner.next_event(edit self) -> Event? {
   }
 
   claim @debouncers == old @debouncers and identical(@seen, old @seen)
-  claim @is_releasing_all == old @is_releasing_all
+  claim @is_releasing_all == old @is_releasing_all and @scanned_at == old @scanned_at
+  claim if not old @reporter.has_due { @reporter == old @reporter }
   claim never allocates
 
   event = @reporter.next() else return :repeat(try @repeater.next(@scanned_at))

@@ -16,6 +16,13 @@ pub type Layout {
     (columns & ~@used_columns) == 0 and (columns == 0 or masks.has(@used_rows, row))
   }
 
+  // A line that has no switch is never counted as used.
+  claim every line: Line {
+    (not masks.has(@used_rows, line) or (line < @switches.size and @switches[line] != 0))
+      and (not masks.has(@used_columns, line)
+        or any columns in @switches { masks.has(columns, line) })
+  }
+
 pub type LayoutError =
   | no_keys
   | too_many_rows
@@ -37,6 +44,9 @@ LayoutError is Shown {
 
 // Makes a layout from a mask for each row, where bit c is set if column c has a switch.
 pub fn Layout.from_masks(switches: [u64]) -> Layout fails LayoutError {
+  claim succeeds == (switches.size <= max_lines and switches.any(columns => columns != 0))
+  claim if succeeds { result.switches == switches }
+
   if switches.size > max_lines { fail :too_many_rows }
   var used_rows: u64 = 0, used_columns: u64 = 0
   for row, columns in switches {
@@ -84,5 +94,7 @@ pub fn Layout.has(self, key: Key) -> Bool { includes(@switches, key) }
 
 // Whether a key is in a set that has a mask for each row.
 pub fn includes(rows: [u64], key: Key) -> Bool {
+  claim result == (rows.get(key.row) is some(columns) and has_bit(columns, key.column))
+
   key.row < rows.size and masks.has(rows[key.row], key.column)
 }

@@ -8,7 +8,11 @@ pub type Line = Int where 0 <= it < max_lines
 
 pub fn only(line: Line) -> u64 { u64(1) << line }
 
-pub fn has(mask: u64, line: Line) -> Bool { ((mask >> line) & 1) == 1 }
+pub fn has(mask: u64, line: Line) -> Bool {
+  claim result == has_bit(mask, line)
+
+  ((mask >> line) & 1) == 1
+}
 
 pub fn has_several(mask: u64) -> Bool {
   claim every a in 0..64, b in 0..64 {

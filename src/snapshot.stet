@@ -33,7 +33,7 @@ pub fn Snapshot.refresh(edit self) -> Bool uses Grid {
   claim @layout == old @layout
   claim result or (@readings == old @readings and @certain == old @certain)
   claim before Grid.read() { Grid.drive.calls.size == Grid.read.calls.size + 1 }
-  claim @is_from(Grid.drive.calls, Grid.read.calls)
+  claim Grid.read called and @is_from(Grid.drive.calls, Grid.read.calls)
 
   // If every switch was open, one read of all the rows together shows whether they still are.
   if not @is_any_closed and read_rows(@layout, @layout.used_rows) == 0 { return false }
