@@ -6,6 +6,7 @@ pub module
 import random
 import ./keymatrix { Grid, Key, Layout }
 import ./src/masks
+import ./src/wiring
 
 // The shortest and longest times for which a bouncing contact stays open or closed.
 const shortest_bounce = 20us
@@ -36,6 +37,7 @@ pub type SimulatedGrid {
   // How many times the columns have been read.
   pub readonly reads: Int = 0,
 }
+  claim @closed.size == @layout.switches.size
 
 // Makes a grid whose switches are all open. The seed decides how they bounce.
 pub fn SimulatedGrid.new(
@@ -95,6 +97,9 @@ pub SimulatedGrid is Grid {
   }
 
   fn read(edit self) -> u64 {
+    // The tests run on the same wiring that the scanner's proofs assume.
+    claim wiring.are_active(old @closed, old @driven, result)
+
     columns = @active_columns()
     @reads += 1
     @run_until(@time + @call_time)
@@ -168,13 +173,23 @@ fn SimulatedGrid.latch_edges(edit self, before: u64) {
 // With no diodes, current also runs backward through a switch, from a column into a floating row,
 // and on to that row's other columns. That's where ghosts come from.
 fn SimulatedGrid.active_columns(self) -> u64 {
+  claim wiring.are_active(@closed, @driven, result)
+
   var active: u64 = 0
   loop {
+    invariant wiring.are_reached(@closed, @driven, active)
+
     before = active
     for row, columns in @closed {
+      invariant wiring.are_reached(@closed, @driven, active) and (before & ~active) == 0
+      invariant active != before
+        or every done in 0..row { wiring.adds_nothing(@closed, @driven, active, done) }
+
+      proof wiring.live_row_is_reached(@closed, @driven, active, row)
       if masks.has(@driven, row) or (columns & active) != 0 { active |= columns }
     }
 
+    proof wiring.spreading_ends_with_every_column(@closed, @driven, active)
     if active == before { return active }
   }
 }

@@ -1,7 +1,7 @@
 // How current flows through a grid with no diodes, and what that means for the keys that a scan
 // finds. This is only for claims. `closed` is the switches that really are closed, which the
 // scanner never sees.
-part proofs/wiring
+part proofs/spreading, proofs/wiring
 
 import ./detours { Hop, Route, is_beyond_doubt, leads_to }
 import ./layout { Key, includes }
