@@ -225,7 +225,8 @@ pub fn Scanner.scan(edit self) uses Grid {
   claim @reporter.down == old @reporter.down
   claim if old @reporter.has_due { identical(self, old self) and Grid.read never called }
 
-  // The readings are the grid's.
+  // The readings are the grid's, and a row that has no key is never driven.
+  claim before Grid.drive(rows) { (rows & ~(old @seen).layout.used_rows) == 0 }
   claim before Grid.read() { Grid.drive.calls.size == Grid.read.calls.size + 1 }
   claim if not old @reporter.has_due {
     Grid.read called and @seen.is_from(Grid.drive.calls, Grid.read.calls)

@@ -52,6 +52,11 @@ test "a key that joins two loops is certain" {
   expect certain_in(read_drawing(["##..", "#x#.", "..##", "..#x"])) == [Key { row: 1, column: 2 }]
 }
 
+test "a row may explain a key even if it was only seen to touch at an empty crossing" {
+  // Row 1 reached column 2 through one of its two switches, though neither was seen closed.
+  expect found_certain(read_drawing(["xxx", "xx."]), [0b111, 0b100]) == [Key { row: 0, column: 2 }]
+}
+
 test "the longest loop that a grid can have is found" {
   var lines = List.filled_by(63, row => "{".".repeat(row)}##")
   lines.push("x{".".repeat(62)}#")

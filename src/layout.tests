@@ -12,6 +12,15 @@ test "a bad drawing is refused, with the place" {
   expect Layout.parse(each("xxx\nx.o", "xxx\nx.é")) fails :unknown_mark(Key { row: 1, column: 2 })
 }
 
+test "a refusal says what's wrong, and where" {
+  expect LayoutError.no_keys.text() == "the layout has no keys"
+  expect LayoutError.too_many_rows.text() == "the layout has more than 64 rows"
+  expect LayoutError.too_many_columns(2).text() == "row 2 has more than 64 columns"
+  expect LayoutError.uneven_row(1).text() == "row 1 isn't as long as row 0"
+  expect LayoutError.unknown_mark(Key { row: 1, column: 2 }).text()
+    == "row 1, column 2 is neither 'x' nor '.'"
+}
+
 test "a grid can be 64 by 64, and no larger" {
   layout = Layout.parse("{"x".repeat(64)}\n".repeat(64))
   expect layout.used_rows == u64.max_value() and layout.used_columns == u64.max_value()

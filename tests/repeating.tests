@@ -11,6 +11,25 @@ test "a held key repeats after the delay, and keeps a rhythm that the scans don'
   expect heard[1..6].all(one => one.event == :repeat(key(0, 0)))
 }
 
+test "by default, a key repeats after 500ms and then every 33ms" {
+  var board = Keyboard.new("x")
+  board.grid.hold(key(0, 0), 0ms, 1s)
+  expect board.listen_until(600ms).map(one => one.at.ms()) == [6, 506, 539, 572]
+}
+
+test "a repeat that's a whole interval late is given at once, and only once" {
+  var board = Keyboard.new("x", quick)
+  board.grid.hold(key(0, 0), 0ms, 1s)
+  _ = board.events_until(50ms)
+  with Grid = edit board.grid {
+    _ = Grid.pause_until(126ms)
+    board.scanner.scan()
+    before = Grid.now()
+    expect board.scanner.poll() == :repeat(key(0, 0)) and Grid.now() == before
+    expect board.scanner.next_event() is none
+  }
+}
+
 test "only the latest key repeats, and an earlier one doesn't take over from it" {
   var board = Keyboard.new("xxx", quick)
   (a, b, c) = (key(0, 0), key(0, 1), key(0, 2))

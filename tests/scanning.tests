@@ -1,4 +1,4 @@
-import ../keymatrix { Grid, Layout, Scanner }
+import ../keymatrix { Grid, Layout, Scanner, Timing }
 import ../simulated { SimulatedGrid }
 import ./runs { Keyboard, key }
 
@@ -60,6 +60,16 @@ test "a scan takes one read while the keys are up, and otherwise one for each ro
   before = board.grid.reads
   with Grid = edit board.grid { board.scanner.scan() }
   expect board.grid.reads == before + 3
+}
+
+test "a row that has no key is never driven, in a scan or in a sleep" {
+  var board = Keyboard.new("x \n . \n x", Timing { sleep_after: 1ms })
+  board.grid.hold(key(2, 0), 5ms, 20ms)
+  with Grid = edit board.grid {
+    while Grid.now() < 10ms { _ = board.scanner.poll() }
+    expect Set.of(Grid.drive.calls.map(call => call.args.rows)).keys() == [0b101, 0b001, 0b100]
+    expect Grid.wait_for_interrupt called
+  }
 }
 
 test "a caller that's slow to take events still gets the press, and then its release" {

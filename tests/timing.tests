@@ -33,6 +33,14 @@ test "scans begin at the rate that was asked for, however long each one takes" {
   }
 }
 
+test "it stays awake for the time that was asked for" {
+  sleep_after = each(10ms, 3s)
+  var board = Keyboard.new("x", Timing { sleep_after, repeat: none })
+  board.grid.hold(key(0, 0), 0ms, 49500us)
+  _ = board.events_until(1m)
+  expect (1m - board.grid.time_asleep).ms() == (49ms + sleep_after).ms()
+}
+
 test "a caller that stalls isn't given a burst of scans to catch up" {
   var board = Keyboard.new("x", Timing { scan_every: 3ms, sleep_after: none })
   with Grid = edit board.grid {
