@@ -263,6 +263,10 @@ pub fn Scanner.scan(edit self) uses Grid {
       and not @is_releasing_all
   }
 
+  // The scan's start is from before its first read, and a timer starts from after its last.
+  claim before Grid.read() { Grid.now.calls.size == 1 }
+  claim if not old @reporter.has_due and @is_settling { Grid.now.calls.size == 2 }
+
   if @reporter.has_due { return }
   @is_releasing_all = proof_only(false)
   start = Grid.now()
