@@ -386,7 +386,6 @@ fn settle(
 
   var waiting: u64 = 0
   for row in 0..debouncers.size {
-    invariant reports.down == old reports.down
     invariant every later in row..debouncers.size {
       debouncers[later] == (old debouncers)[later] and reports.due[later] == 0
     }

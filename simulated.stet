@@ -177,8 +177,6 @@ fn SimulatedGrid.active_columns(self) -> u64 {
 
   var active: u64 = 0
   loop {
-    invariant wiring.are_reached(@closed, @driven, active)
-
     before = active
     for row, columns in @closed {
       invariant wiring.are_reached(@closed, @driven, active) and (before & ~active) == 0

@@ -40,6 +40,8 @@ fn certain_keys(switches: [u64], readings: [u64], row: Line) -> u64 {
   var linked = Groups.new()
   for other in 0..switches.size {
     invariant linked.count <= other and has_links(linked, switches, readings, row, other)
+
+    // The groups join no more than that, or a key would be held back for nothing.
     invariant has_only_paths(linked, switches, readings, row)
 
     columns = link(switches, readings, row, other)

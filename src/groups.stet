@@ -26,9 +26,7 @@ pub fn Groups.join(edit self, columns: u64) {
     // Each group that's done is either kept at the front or inside `joined`, and none overlap.
     invariant kept <= at and @count == old @count and are_disjoint(@all, kept)
     invariant every later in at..@count { @all[later] == (old @all)[later] }
-    invariant every early in 0..kept, later in at..@count { (@all[early] & (old @all)[later]) == 0 }
     invariant every early in 0..kept { (@all[early] & joined) == 0 }
-    invariant every later in at..@count { ((old @all)[later] & joined & ~columns) == 0 }
     invariant (columns & ~joined) == 0
     invariant every done in 0..at {
       ((old @all)[done] & ~joined) == 0 or any early in 0..kept { @all[early] == (old @all)[done] }
@@ -44,10 +42,6 @@ pub fn Groups.join(edit self, columns: u64) {
     }
 
     group = @all[at]
-    prove if (group & columns) != 0 {
-      has(group, masks.first(group & columns)) and has(columns, masks.first(group & columns))
-    }
-
     if (group & columns) != 0 {
       joined |= group
     } else {

@@ -79,7 +79,8 @@ pub proof fn only_explained_keys_are_held_back(
     == (includes(closed, key) and not conducts(others, key))
 
   closed_switches_conduct(closed)
-  no_ghost_is_certain(switches, closed, readings, key)
+
+  // Current that could go around the key makes a detour, and a detour would let it.
   explained_key_is_in_doubt(switches, closed, readings, key, others)
   prove every route: Route {
     if includes(readings, key) and detours.is_detour(switches, readings, key, route.hops) {

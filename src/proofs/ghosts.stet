@@ -80,14 +80,6 @@ proof fn joining_adds_only_paths(
 
   prove every start: Line, a: Line, b: Line {
     if before.touches(a, columns)
-        and has(columns, b)
-        and detours.leads_to(switches, readings, Key { row, column: start }, a) {
-      detours.leads_to(switches, readings, Key { row, column: start }, b)
-    }
-  }
-
-  prove every start: Line, a: Line, b: Line {
-    if before.touches(a, columns)
         and before.touches(b, columns)
         and detours.leads_to(switches, readings, Key { row, column: start }, a) {
       detours.leads_to(switches, readings, Key { row, column: start }, b)

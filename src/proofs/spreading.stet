@@ -58,10 +58,7 @@ proof fn route_stays_active(closed: [u64], driven: u64, active: u64, crossing: K
     has(active, crossing.column)
   }
 
-  prove adds_nothing(closed, driven, active, crossing.row)
-
   if hops.last() is some(hop) {
-    prove adds_nothing(closed, driven, active, hop.row)
     route_stays_active(
       closed,
       driven,

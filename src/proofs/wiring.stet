@@ -107,7 +107,6 @@ proof fn touching_rows_read_alike(closed: [u64], a: Line, b: Line, shared: Line,
     route_conducts_backward(closed, Key { row: a, column: shared }, route.hops, b, first)
   }
 
-  unfold conducts(closed, Key { row: a, column: shared })
   prove every route: Route {
     if carries(closed, Key { row: a, column }, route.hops) {
       conducts(closed, Key { row: b, column })
@@ -139,10 +138,7 @@ proof fn route_is_a_detour(
     not is_beyond_doubt(switches, readings, key)
   }
 
-  if hops.size == 0 or includes(others, crossing) {
-    unfold leads_to(switches, readings, key, from)
-    return
-  }
+  if hops.size == 0 or includes(others, crossing) { return }
 
   hop = hops[hops.size - 1]
   touching_rows_read_alike(closed, hop.row, key.row, from, hop.column)
@@ -163,7 +159,6 @@ proof fn explained_key_is_in_doubt(
     not includes(others, key)
   claim if conducts(others, key) { not is_beyond_doubt(switches, readings, key) }
 
-  detours.path_leads_to_its_end(switches, readings, key, Route { hops: [] })
   prove every route: Route {
     if carries(others, key, route.hops) { not is_beyond_doubt(switches, readings, key) }
   } by {
