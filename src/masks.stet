@@ -6,7 +6,11 @@ pub const max_lines = 64
 // The number of a row or a column.
 pub type Line = Int where 0 <= it < max_lines
 
-pub fn only(line: Line) -> u64 { u64(1) << line }
+pub fn only(line: Line) -> u64 {
+  claim every other in 0..64 { has_bit(result, other) == (other == line) }
+
+  u64(1) << line
+}
 
 pub fn has(mask: u64, line: Line) -> Bool {
   claim result == has_bit(mask, line)

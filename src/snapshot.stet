@@ -1,7 +1,8 @@
-// What the last scan saw. This is the only module that turns the pins into keys.
+// What the last scan saw.
 part proofs/snapshot
 
 import ../keymatrix { Grid }
+import ./detours
 import ./ghosts
 import ./layout { Key, Layout }
 import ./masks
@@ -73,7 +74,11 @@ fn read_rows(map: Layout, rows: u64) -> u64 {
 
 pub fn Snapshot.reads_closed(self, key: Key) -> Bool { layout.includes(@readings, key) }
 
-pub fn Snapshot.is_certain(self, key: Key) -> Bool { layout.includes(@certain, key) }
+pub fn Snapshot.is_certain(self, key: Key) -> Bool {
+  claim result == detours.is_beyond_doubt(@layout.switches, @readings, key)
+
+  layout.includes(@certain, key)
+}
 
 // Whether each row's reading is what the pins gave while just that row was driven, or is empty
 // because they gave nothing while every row was.
