@@ -10,9 +10,11 @@
 1. I never get a key that I didn't press: a key that other closed switches could explain is never
    newly reported as pressed, however long the loop is.
 2. A key that I hold, and that nothing else could explain, is reported.
-3. No key sticks or lets go twice: every press gets exactly one release.
+3. No key sticks or lets go twice: every press gets exactly one release. Apart from `release_all`,
+   a key isn't released while it reads closed.
 4. One stroke is one press, however the contact bounces within the debounce time.
-5. The keyboard never sleeps through my key, even one that I press just as it goes to sleep.
+5. The keyboard never sleeps through my key, even one that I press just as it goes to sleep, and it
+   never sleeps with a key still down.
 6. A key repeats only while it's certain that I'm still holding it.
 
 ## Other rules
@@ -20,6 +22,8 @@
   from the end of the first to the start of the last, so the defaults report a clean press after 6
   to 7 ms.
 - A held-back key waits out the debounce time from when it becomes certain.
+- While contacts are moving, a key is also held back if a row that could explain it was seen to
+  share any column with its own, even though that row's switches weren't seen closed.
 - Within one scan, releases come first, then presses, then a repeat. Each kind is in order of row
   and then column.
 - The grid isn't scanned again until the last scan's presses and releases have been taken.

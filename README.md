@@ -65,24 +65,48 @@ repeat.
   whenever that row was read, and closed whenever the ghost's was, for the whole debounce time.
 
 ## What's proved
-- A key is only pressed if it read closed in the latest scan, and that scan's readings show no
+These hold whatever the pins and the clock return:
+- Each row's reading is what `Grid.read` gave while just that row was driven, or is empty because it
+  gave nothing while every row was. Columns with no keys are left out, and rows with none are never
+  driven.
+- A key is *certain* just when it read closed in the latest scan, and that scan's readings show no
   detour around it through other switches, of any length (src/detours.stet defines one).
+- A key is only pressed or repeated while it's certain. Apart from `release_all`, it's only released
+  when it read open in the latest scan.
+- A scan queues a key's press just when it has been certain in every scan for the debounce time that
+  you chose, and its release just when it has read open for that long. Only `release_all` drops a
+  queued event, and `poll` doesn't return none while one is waiting.
 - Each key's presses and releases alternate, starting with a press, and only a key that's down
   repeats. `release_all` queues a release for just the keys that are down.
-- The scanner only sleeps after it has driven every row that has a key, then armed every such
-  column, and then read that none of them is active.
+- The scanner only sleeps when no key is down and no press or release is waiting, and after it has
+  driven every row that has a key, then armed every such column, and then read that none of them is
+  active.
+- `wait` doesn't pause or sleep if a press or a release is waiting. Otherwise, unless the scanner is
+  idle, it asks to pause until `scan_every` after the last scan began.
 - No index, shift or sum in the scanner goes out of range. Finding ghosts, debouncing and taking an
   event don't allocate.
 
+These hold if no switch moves during the call, and the pins behave as a grid with no diodes does
+(src/wiring.stet defines that, and the simulated grid's reads are proved to match it):
+- After a `scan`, a switch that's really open isn't certain. One that's really closed is, unless the
+  other switches that read closed could make it read so.
+- A `poll` that scans only presses or repeats a key that's really held, and only releases one that
+  really isn't.
+
+Each proof is about one call, and the state that it leaves for the next. So a key only arrives if
+you keep calling, the clock moves on, and the grid's waits return. The proofs about the order of
+calls to `Grid` assume that your provider doesn't call the port itself.
+
 ## What's only tested
-- That the readings are the grid's, so that the proof about them keeps out real ghosts, even while
-  contacts bounce in the middle of a scan.
-- That a key which nothing else explains does get pressed, and that its release does come. The
-  search for loops is compared with a plain model on every 3 by 3 grid and on random larger ones,
-  and random typing is compared with what the fingers did.
-- All of the timing: debounce, repeats, that a key in doubt doesn't repeat, and when it's idle.
+- That no ghost gets through while contacts move or bounce in the middle of a scan, and that a whole
+  stroke is one press and one release. Random typing on random grids is compared with what the
+  fingers did.
+- That repeats do come, for which key, and when.
+- That the scanner does become idle, and when.
 - That a key wakes the scanner, at whichever microsecond of going to sleep it's pressed.
-- The map's parser and the simulated grid. The simulation checks its arguments at run time.
+- `is_held_back`, and that `release_all` restarts the debounce timers.
+- The map's parser, and the simulated grid's script, bounce, clock and interrupt. The simulation
+  checks its arguments at run time.
 
 None of it has been run on real hardware.
 
