@@ -77,7 +77,8 @@ These hold whatever the pins and the clock return:
   you chose, and its release just when it has read open for that long. Only `release_all` drops a
   queued event, and `poll` doesn't return none while one is waiting.
 - Each key's presses and releases alternate, starting with a press, and only a key that's down
-  repeats. `release_all` queues a release for just the keys that are down.
+  repeats. `release_all` queues a release for just the keys that are down, and stops every debounce
+  timer.
 - The scanner only sleeps when no key is down and no press or release is waiting, and after it has
   driven every row that has a key, then armed every such column, and then read that none of them is
   active.
@@ -88,8 +89,8 @@ These hold whatever the pins and the clock return:
 
 These hold if no switch moves during the call, and the pins behave as a grid with no diodes does
 (src/wiring.stet defines that, and the simulated grid's reads are proved to match it):
-- After a `scan`, a switch that's really open isn't certain. One that's really closed is, unless the
-  other switches that read closed could make it read so.
+- After a `scan` that reads the grid, a switch that's really open isn't certain. One that's really
+  closed is, unless the other switches that read closed could make it read so.
 - A `poll` that scans only presses or repeats a key that's really held, and only releases one that
   really isn't.
 
@@ -104,7 +105,7 @@ calls to `Grid` assume that your provider doesn't call the port itself.
 - That repeats do come, for which key, and when.
 - That the scanner does become idle, and when.
 - That a key wakes the scanner, at whichever microsecond of going to sleep it's pressed.
-- `is_held_back`, and that `release_all` restarts the debounce timers.
+- What `is_held_back` says.
 - The map's parser, and the simulated grid's script, bounce, clock and interrupt. The simulation
   checks its arguments at run time.
 

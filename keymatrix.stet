@@ -116,7 +116,10 @@ spec fn timer(debouncers: [Debouncer], key: Key) -> Duration? {
 }
 
 pub fn Scanner.new(layout: Layout, timing: Timing = Timing {}) -> Scanner {
-  claim every key: Key { not result.is_down(key) }
+  claim every key: Key {
+    not result.is_down(key) and timer(result.debouncers, key) is none
+  }
+
   claim result.timing == timing and result.seen.layout == layout
 
   rows = layout.switches.size
@@ -302,7 +305,8 @@ pub fn Scanner.next_event(edit self) -> Event? {
   }
 
   claim @debouncers == old @debouncers and identical(@seen, old @seen)
-  claim @is_releasing_all == old @is_releasing_all and @scanned_at == old @scanned_at
+  claim @scanned_at == old @scanned_at and @next_scan == old @next_scan
+  claim @is_releasing_all == old @is_releasing_all
   claim if not old @reporter.has_due { @reporter == old @reporter }
   claim never allocates
 
@@ -316,6 +320,8 @@ pub fn Scanner.next_event(edit self) -> Event? {
 // scan again, a key that's still held is pressed anew.
 pub fn Scanner.release_all(edit self) {
   claim @reporter.down == old @reporter.down and @reporter.due == @reporter.down
+  claim every key: Key { timer(@debouncers, key) is none }
+  claim identical(@seen, old @seen) and @next_scan == old @next_scan
 
   @reporter.release_all()
   @debouncers.fill(Debouncer.new())
