@@ -112,3 +112,23 @@ test "a sleep that breaks is a failure, and leaves the interrupt disarmed" {
     expect Grid.disarm.calls.size == 1
   }
 }
+
+test "a scanner that's made long after power-on stays awake for sleep_after" {
+  var board = Keyboard.new("x", Timing { sleep_after: 3s })
+  with Grid = edit board.grid { _ = Grid.pause_until(1h) }
+  _ = board.events_until(1h + 2999ms)
+  expect board.grid.time_asleep == 0s and not board.scanner.is_idle()
+  _ = board.events_until(1h + 3002ms)
+  expect board.scanner.is_idle()
+}
+
+test "the time for which a key was held while the caller stalled doesn't count toward a sleep" {
+  var board = Keyboard.new("x", Timing { sleep_after: 3s })
+  board.grid.hold(key(0, 0), 0ms, 5s)
+  _ = board.events_until(20ms)
+  with Grid = edit board.grid { _ = Grid.pause_until(5s) }
+  expect board.events_until(7999ms) == [:release(key(0, 0))]
+  expect board.grid.time_asleep == 0s and not board.scanner.is_idle()
+  _ = board.events_until(8002ms)
+  expect board.scanner.is_idle()
+}
