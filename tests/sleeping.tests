@@ -132,3 +132,29 @@ test "the time for which a key was held while the caller stalled doesn't count t
   _ = board.events_until(8002ms)
   expect board.scanner.is_idle()
 }
+
+// What the switch is doing during a scan, and for how many milliseconds the caller then stalls.
+type Look { is_closed: Bool, stall: u8 }
+
+test "it's idle just when its scans have seen every switch open for sleep_after" (
+  first_scan: u32,
+  sleep_ms: u8,
+  looks: List<Look>,
+) {
+  sleep_after = Int(sleep_ms) * 1ms
+  var board = Keyboard.new("x", Timing { sleep_after, debounce: 0s, repeat: none })
+  var at = Int(first_scan) * 1ms, open_scans = List<Duration>()
+  for look in looks {
+    board.grid.set_contact(key(0, 0), look.is_closed, at)
+    with Grid = edit board.grid {
+      _ = Grid.pause_until(at)
+      board.scanner.scan()
+    }
+
+    _ = board.scanner.next_event()
+    if look.is_closed { open_scans.clear() } else { open_scans.push(at) }
+    is_quiet = open_scans.any(scanned_at => at - scanned_at >= sleep_after)
+    expect board.scanner.is_idle() == (is_quiet and not board.scanner.is_down(key(0, 0)))
+    at += 1ms + Int(look.stall) * 1ms
+  }
+}
