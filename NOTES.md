@@ -32,6 +32,8 @@
 - Repeats that a slow caller misses are dropped, and don't come in a burst.
 - After `release_all`, presses that weren't taken are dropped. If scanning goes on, a key that's
   still held is debounced and pressed anew.
+- `sleep_after` runs from the first scan that finds every switch open, so a new scanner always scans
+  before it sleeps.
 - After a wake that finds no key, the scanner goes straight back to sleep.
 - Rows with no keys are never driven, and columns with no keys are ignored.
 - A map is refused if it has no keys, or if its rows differ in length.

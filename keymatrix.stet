@@ -59,7 +59,8 @@ pub data Timing {
   // With none, keys don't repeat.
   repeat: Repeat? = Repeat {},
 
-  // How long every switch has to be open before the scanner sleeps. With none, it never does.
+  // How long the scans have to find every switch open before the scanner sleeps. With none, it
+  // never does.
   sleep_after: Delay? = 100ms,
 }
 
@@ -71,10 +72,12 @@ pub type Scanner {
   reporter: Reporter,
   repeater: Repeater,
 
-  // When the last scan began, and the last one that found a closed switch.
+  // When the last scan began, and when the next is due.
   scanned_at: Duration = 0s,
-  active_at: Duration = 0s,
   next_scan: Duration = 0s,
+
+  // If the last scan found every switch open, when the first in that run of scans began.
+  quiet_since: Duration? = none,
 
   // Whether `release_all` has been called since the last scan.
   is_releasing_all: ProofOnly<Bool> = proof_only(false),
@@ -93,6 +96,7 @@ pub type Scanner {
   }
 
   claim if @is_releasing_all { @is_settling }
+  claim if @seen.is_any_closed { @quiet_since is none }
 
   // No change is overlooked. Unless some key is being timed, every change has been queued.
   claim @is_settling or every key: Key {
@@ -278,7 +282,7 @@ pub fn Scanner.scan(edit self) uses Grid {
 
   // Most scans find what the last one did, and have nothing more to do.
   is_different = @seen.refresh()
-  if @seen.is_any_closed { @active_at = start }
+  @quiet_since = if @seen.is_any_closed { none } else { some(@quiet_since else start) }
   if is_different or @is_settling {
     span = Span { start, end: Grid.now() }
     @is_settling = settle(@seen, edit @debouncers, edit @reporter, span, @timing.debounce)
@@ -350,8 +354,8 @@ pub fn Scanner.is_idle(self) -> Bool {
   }
 
   sleep_after = @timing.sleep_after else return false
-  is_busy = @seen.is_any_closed or @is_settling or @reporter.has_due
-  not is_busy and @scanned_at - @active_at >= sleep_after
+  quiet_since = @quiet_since else return false
+  not (@is_settling or @reporter.has_due) and @scanned_at - quiet_since >= sleep_after
 }
 
 // The order matters. With the rows driven, a key that closes after `arm` makes an edge, and one

@@ -12,13 +12,13 @@ test "the demo never presses the ghost S, and X wakes it" {
     "208 ms  press A",
     "266 ms  release Q",
     "306 ms  release A",
-    "399 ms  (asleep)",
+    "400 ms  (asleep)",
     "5006 ms  press X",
     "5506 ms  repeat X",
     "5606 ms  repeat X",
     "5706 ms  repeat X",
     "5759 ms  release X",
-    "5852 ms  (asleep)",
-    "Asleep for 8748 of 10000 ms, with 3347 reads.",
+    "5853 ms  (asleep)",
+    "Asleep for 8746 of 10000 ms, with 3349 reads.",
   ]
 }

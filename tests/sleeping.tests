@@ -107,6 +107,7 @@ test "sleep can be turned off" {
 test "a sleep that breaks is a failure, and leaves the interrupt disarmed" {
   var board = Keyboard.new("x", Timing { sleep_after: 0s })
   with Grid = edit board.grid {
+    board.scanner.scan()
     Grid.wait_for_interrupt.answer_next(each(:canceled, :timed_out, :malformed))
     expect board.scanner.poll() fails NoAnswer {}
     expect Grid.disarm.calls.size == 1

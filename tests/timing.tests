@@ -38,7 +38,7 @@ test "it stays awake for the time that was asked for" {
   var board = Keyboard.new("x", Timing { sleep_after, repeat: none })
   board.grid.hold(key(0, 0), 0ms, 49500us)
   _ = board.events_until(1m)
-  expect (1m - board.grid.time_asleep).ms() == (49ms + sleep_after).ms()
+  expect (1m - board.grid.time_asleep).ms() == (50ms + sleep_after).ms()
 }
 
 test "a caller that stalls isn't given a burst of scans to catch up" {
