@@ -89,3 +89,14 @@ test "an edge that comes before the sleep is latched, and an alarm ends one slee
 
   expect grid.time_asleep == 995ms - 5us
 }
+
+test "a key that's closed now shows in the very next read, and makes no edge after that" {
+  var grid = grid_holding("x", [])
+  with Grid = edit grid { Grid.drive(1) }
+  grid.set_contact(Key { row: 0, column: 0 }, true, grid.time)
+  with Grid = copy grid { expect Grid.read() == 1 }
+  with Grid = edit grid {
+    Grid.arm(1)
+    expect Grid.wait_for_interrupt() == :canceled
+  }
+}
