@@ -100,3 +100,28 @@ test "a key that's closed now shows in the very next read, and makes no edge aft
     expect Grid.wait_for_interrupt() == :canceled
   }
 }
+
+// Times are in microseconds, so that many of them tie or have passed.
+type Step = set(u8, Bool) | pause_until(u8) | read
+
+test "a read shows the latest change that's due, in whatever order they were scripted" (
+  steps: List<Step>,
+) {
+  var grid = SimulatedGrid.new(Layout.parse("x"), call_time: 1us)
+  var changes = List<(Duration, Bool)>()
+  with Grid = edit grid { Grid.drive(1) }
+  for step in steps {
+    match step {
+      :set(micros, is_closed) => {
+        at = Int(micros) % 16 * 1us
+        changes.push((max(at, grid.time), is_closed))
+        grid.set_contact(Key { row: 0, column: 0 }, is_closed, at)
+      }
+      :pause_until(micros) => with Grid = edit grid { _ = Grid.pause_until(Int(micros) % 16 * 1us) }
+      :read => {
+        due = changes.filter(((at, _)) => at <= grid.time).sorted_by(((at, _)) => at)
+        with Grid = edit grid { expect (Grid.read() == 1) == (due.last() is some((_, true))) }
+      }
+    }
+  }
+}
