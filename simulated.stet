@@ -71,6 +71,7 @@ pub fn SimulatedGrid.set_contact(edit self, key: Key, is_closed: Bool, at: Durat
 
   place = @played + @script[@played..].partition_point(change => change.at <= at)
   @script.insert(place, Change { at, key, is_closed })
+  @run_until(@time)
 }
 
 // Sets the time of an interrupt from elsewhere, which ends one sleep. A sleep that neither this nor

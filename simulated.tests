@@ -97,7 +97,7 @@ test "a key that's closed now shows in the very next read, and makes no edge aft
   with Grid = copy grid { expect Grid.read() == 1 }
   with Grid = edit grid {
     Grid.arm(1)
-    expect Grid.wait_for_interrupt() == :canceled
+    expect Grid.wait_for_interrupt() == :timed_out  // Nothing would ever end this sleep.
   }
 }
 
