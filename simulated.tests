@@ -125,3 +125,19 @@ test "a read shows the latest change that's due, in whatever order they were scr
     }
   }
 }
+
+test "an hour's typing can be scripted one key at a time" {
+  var grid = SimulatedGrid.new(Layout.from_masks(List.filled(8, u64(0xff))))
+  for number in 0..64 {
+    for turn in 0..400 {
+      from = (turn * 64 + number) * 150ms
+      grid.hold(Key { row: number / 8, column: number % 8 }, from, from + 80ms, bounce: 3ms)
+    }
+  }
+
+  // The last key of the last turn.
+  with Grid = edit grid {
+    _ = Grid.pause_until(25_599 * 150ms + 40ms)
+    expect read_rows(0x80) == 0x80 and read_rows(0x7f) == 0
+  }
+}
