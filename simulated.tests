@@ -141,3 +141,21 @@ test "an hour's typing can be scripted one key at a time" {
     expect read_rows(0x80) == 0x80 and read_rows(0x7f) == 0
   }
 }
+
+test "a long script takes little work, in whatever order it's written" {
+  // Each stride visits every place once: forward, backward and scattered.
+  size = 400_000
+  stride = each(1, size - 1, 247_213)
+  var grid = SimulatedGrid.new(Layout.parse("x"))
+  for number in 0..size {
+    place = number * stride % size
+    grid.set_contact(Key { row: 0, column: 0 }, place % 2 == 0, (1 + place) * 1ms)
+  }
+
+  with Grid = edit grid {
+    for place in 0..size by 9999 {
+      _ = Grid.pause_until((1 + place) * 1ms)
+      expect (read_rows(1) == 1) == (place % 2 == 0)
+    }
+  }
+}
