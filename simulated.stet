@@ -12,7 +12,10 @@ import ./src/wiring
 const shortest_bounce = 20us
 const longest_bounce = 400us
 
-type Change { at: Duration, key: Key, is_closed: Bool }
+// Changes that have the same time happen in order of `number`, which is how they were scripted.
+type Change { at: Duration, number: Int, key: Key, is_closed: Bool }
+
+fn is_earlier(a: Change, b: Change) -> Bool { (a.at, a.number) < (b.at, b.number) }
 
 pub type SimulatedGrid {
   layout: Layout,
@@ -21,9 +24,9 @@ pub type SimulatedGrid {
   call_time: Duration,
   rng: random.Rng,
 
-  // The changes are in order of time, and the first `played` of them have happened.
-  script: List<Change> = [],
-  played: Size = 0,
+  // The changes that are still to come, and how many there have been in all.
+  script: Heap<Change> = Heap(),
+  scripted: Int = 0,
   closed: List<u64>,
   driven: u64 = 0,
 
@@ -69,8 +72,8 @@ pub fn SimulatedGrid.hold(
 pub fn SimulatedGrid.set_contact(edit self, key: Key, is_closed: Bool, at: Duration) {
   require @layout.has(key)
 
-  place = @played + @script[@played..].partition_point(change => change.at <= at)
-  @script.insert(place, Change { at, key, is_closed })
+  @script.push(Change { at, number: @scripted, key, is_closed }, is_earlier)
+  @scripted += 1
   @run_until(@time)
 }
 
@@ -138,8 +141,8 @@ pub SimulatedGrid is Grid {
 
 // Returns false if there will never be one.
 fn SimulatedGrid.run_until_interrupt(edit self) -> Bool {
-  while not @is_latched and @played < @script.size {
-    if @alarm is some(alarm) and alarm < @script[@played].at { break }
+  while not @is_latched and @script.peek() is some(next) {
+    if @alarm is some(alarm) and alarm < next.at { break }
     @play_next()
   }
 
@@ -148,13 +151,12 @@ fn SimulatedGrid.run_until_interrupt(edit self) -> Bool {
 }
 
 fn SimulatedGrid.run_until(edit self, time: Duration) {
-  while @played < @script.size and @script[@played].at <= time { @play_next() }
+  while @script.peek() is some(next) and next.at <= time { @play_next() }
   @time = max(@time, time)
 }
 
 fn SimulatedGrid.play_next(edit self) {
-  change = @script[@played]
-  @played += 1
+  change = @script.pop(is_earlier) else panic("the caller has seen a change in the script")
   @time = max(@time, change.at)
   before = @active_interrupts()
   column = masks.only(change.key.column)
