@@ -34,3 +34,7 @@ test "a drawing of some masks reads back as those masks" (rows: [u64; 3]) {
   lines = rows.map(row => row.reverse_bits().to_radix(2, 64).replace("1", "x").replace("0", "."))
   expect Layout.parse(lines.join("\n")).switches == rows[..]
 }
+
+test "a carriage return by itself ends a row" {
+  expect Layout.parse("xx\rx.\r").switches == [0b11, 0b01]
+}
