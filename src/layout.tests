@@ -38,3 +38,31 @@ test "a drawing of some masks reads back as those masks" (rows: [u64; 3]) {
 test "a carriage return by itself ends a row" {
   expect Layout.parse("xx\rx.\r").switches == [0b11, 0b01]
 }
+
+table LineEnd | characters: Str {
+  lf          | "\n"
+  cr_lf       | "\r\n"
+  cr          | "\r"
+  blank_line  | "\n \t\n"
+}
+
+table Gap | characters: Str {
+  nothing | ""
+  space   | " "
+  tab     | "\t"
+}
+
+test "spacing and line endings don't move any key" (rows: [(u8, Gap, LineEnd); 4]) {
+  if rows.all(row => row.0 == 0) { return }
+  var drawing = ""
+  for (columns, gap, end) in rows {
+    for column in 0..8 {
+      drawing.add(gap.characters)
+      drawing.add(if masks.has(columns, column) { "x" } else { "." })
+    }
+
+    drawing.add(end.characters)
+  }
+
+  expect Layout.parse(drawing).switches == rows.map(row => u64(row.0))
+}
