@@ -59,10 +59,10 @@ pub fn Layout.from_masks(switches: [u64]) -> Layout fails LayoutError {
 }
 
 // Reads a drawing that has a line for each row, with "x" for a switch and "." for an empty
-// crossing. Spaces and blank lines are ignored.
+// crossing. Spaces and blank lines are ignored, and a line can end in LF, CR or both.
 pub fn Layout.parse(drawing: Str) -> Layout fails LayoutError {
   var switches = List<u64>(), width = 0
-  for line in drawing.lines() {
+  for line in drawing.replace("\r", "\n").lines() {
     if line.is_blank() { continue }
     row = Line.of(switches.size) else fail :too_many_rows
     marks = line.bytes.filter(mark => not mark.is_space())
