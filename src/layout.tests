@@ -66,3 +66,7 @@ test "spacing and line endings don't move any key" (rows: [(u8, Gap, LineEnd); 4
 
   expect Layout.parse(drawing).switches == rows.map(row => u64(row.0))
 }
+
+test "a row that fits isn't called too long because its marks take several bytes" {
+  expect Layout.parse("x·".repeat(22)) fails :unknown_mark(Key { row: 0, column: 1 })
+}
