@@ -70,3 +70,11 @@ test "spacing and line endings don't move any key" (rows: [(u8, Gap, LineEnd); 4
 test "a row that fits isn't called too long because its marks take several bytes" {
   expect Layout.parse("x·".repeat(22)) fails :unknown_mark(Key { row: 0, column: 1 })
 }
+
+test "a wrong mark is reported at its place, in a row of any width" (a: Line, b: Line, mark: Char) {
+  // A row that's just a space of some kind is a blank line.
+  if mark is 'x' | 'X' | '.' or "{mark}".is_blank() { return }
+  (column, last) = (min(a, b), max(a, b))
+  row = "{"x".repeat(column)}{mark}{"x".repeat(last - column)}"
+  expect Layout.parse("{"x".repeat(last + 1)}\n{row}") fails :unknown_mark(Key { row: 1, column })
+}
