@@ -76,9 +76,9 @@ pub fn Layout.parse(drawing: Str) -> Layout fails LayoutError {
 }
 
 fn parse_row(marks: [u8], row: Line) -> u64 fails LayoutError {
-  if marks.size > max_lines { fail :too_many_columns(row) }
   var columns: u64 = 0
-  for column, mark in marks {
+  for place, mark in marks {
+    column = Line.of(place) else fail :too_many_columns(row)
     match mark {
       'x' | 'X' => columns |= masks.only(column)
       '.' => {}
