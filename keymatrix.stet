@@ -148,6 +148,10 @@ pub fn Scanner.poll(edit self) -> Event? fails NoAnswer uses Grid {
     not @seen.reads_closed(key) or old @is_releasing_all
   }
 
+  // It only reaches the grid by a wait and then one scan, so their claims cover all that it does.
+  claim never uses Grid except [Scanner.wait, Scanner.scan]
+  claim before Scanner.scan(_) { Scanner.wait returned _ and Scanner.scan never called }
+
   // If it scans a grid on which nothing moves, it only presses or repeats a key that's really
   // held, and only releases one that really isn't.
   claim before Grid.read() { Grid.drive.calls.size == Grid.read.calls.size + 1 }
@@ -231,6 +235,9 @@ pub fn Scanner.wait(self) fails NoAnswer uses Grid {
 pub fn Scanner.scan(edit self) uses Grid {
   claim @reporter.down == old @reporter.down
   claim if old @reporter.has_due { identical(self, old self) and Grid.read never called }
+
+  // It never pauses or sleeps, and leaves the interrupt alone.
+  claim never uses Grid except [Grid.drive, Grid.read, Grid.now]
 
   // The readings are the grid's, and a row that has no key is never driven.
   claim before Grid.drive(rows) { (rows & ~(old @seen).layout.used_rows) == 0 }
