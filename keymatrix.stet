@@ -119,6 +119,11 @@ spec fn timer(debouncers: [Debouncer], key: Key) -> Duration? {
   if key.row < debouncers.size { debouncers[key.row].timer(key.column) } else { none }
 }
 
+// Whether a key's press or release is still queued, or is the event that was just taken.
+spec fn is_kept(reports: Reporter, taken: Event?, key: Key) -> Bool {
+  reports.is_due(key) or taken == :press(key) or taken == :release(key)
+}
+
 pub fn Scanner.new(layout: Layout, timing: Timing = Timing {}) -> Scanner {
   claim every key: Key {
     not result.is_down(key) and timer(result.debouncers, key) is none
@@ -180,6 +185,27 @@ pub fn Scanner.poll(edit self) -> Event? fails NoAnswer uses Grid {
         }
       }
     }
+  }
+
+  // Each press or release that was waiting, or that its scan settles, is returned or stays queued.
+  claim if succeeds and Grid.read never called {
+    every key: Key {
+      (old @reporter).is_due(key) == is_kept(@reporter, result, key)
+    }
+  }
+
+  claim if succeeds {
+    Grid.read never called
+      or (last Grid.now returned end and every key: Key {
+        is_debounced(
+          timer(old @debouncers, key),
+          has_changed(@seen, old @reporter.down, key),
+          Span { start: @scanned_at, end },
+          @timing.debounce,
+          is_kept(@reporter, result, key),
+          timer(@debouncers, key),
+        )
+      })
   }
 
   if @next_event() is some(event) { return event }
@@ -311,8 +337,7 @@ pub fn Scanner.next_event(edit self) -> Event? {
 
   // Nothing that's queued is lost, and no timer is disturbed.
   claim every key: Key {
-    (old @reporter).is_due(key)
-      == (@reporter.is_due(key) or result == :press(key) or result == :release(key))
+    (old @reporter).is_due(key) == is_kept(@reporter, result, key)
   }
 
   claim @debouncers == old @debouncers and identical(@seen, old @seen)
