@@ -1,6 +1,10 @@
 # Notes
 
 ## Open questions
+- **Is sampling good enough for "never"?** Two switches that move in the middle of a scan can hide a
+  loop, and README.md says what can get through then. It's an exception to rules 1 and 6. The pins
+  read just as they do for a real key, so it can only be made rarer. Asking for more than two scans,
+  or restarting the timers after a stall, would do that, but a slow caller would lose short strokes.
 - **May the scanner sleep while a key is held?** The spec says that a key held as it goes to sleep
   wakes it, so here it doesn't: "idle" means that no key reads closed. A key that's stuck down
   therefore keeps the scanner awake.

@@ -61,8 +61,11 @@ repeat.
   loop is held back along with its ghost, and is lost if it's let go first.
 - For the same reason, a key that's let go inside a loop is only released when the loop opens. It
   doesn't repeat meanwhile.
-- Rows are read one at a time. A ghost would pass for a real key if two switches of one row were open
-  whenever that row was read, and closed whenever the ghost's was, for the whole debounce time.
+- Rows are read one at a time. So a scan takes a ghost for a real key if two switches of another row
+  are open when their row is read, and closed when the ghost's is. One such scan can press a key
+  that you've just let go, or repeat it once more. To press a key that you never touched, it has to
+  happen in every scan for the debounce time. That's only two scans if they're far apart, so keep
+  `scan_every` well below `debounce`, and don't stall between calls.
 
 ## What's proved
 These hold whatever the pins and the clock return:

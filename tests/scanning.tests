@@ -139,3 +139,35 @@ test "on the largest grid, a loop through every row and column is held back unti
   releases = board.events_until(1s)
   expect releases.size == 126 and releases.all(event => event is :release(_))
 }
+
+// Holds one key, and twice presses both keys of the other row between the two reads of a scan.
+fn with_chords_inside_scans(scan_every: Duration) -> Keyboard {
+  var board = Keyboard.new("xx \n xx", Timing { scan_every, repeat: none })
+  board.grid.hold(key(1, 0), 0ms, 1s)
+  for from in [200ms, 300ms] {
+    for column in 0..2 { board.grid.hold(key(0, column), from + 8us, from + 50ms) }
+  }
+
+  board
+}
+
+fn reads_until(edit board: Keyboard, end: Duration) -> List<u64?> {
+  with Grid = edit board.grid {
+    earlier = Grid.read.calls.size
+    while Grid.now() < end { _ = board.scanner.poll() }
+    Grid.read.calls[earlier..].map(call => call.result)
+  }
+}
+
+test "a chord that hides from one scan lets no ghost through" {
+  var board = with_chords_inside_scans(1ms)
+  expect board.events_until(900ms) == [:press(key(1, 0))]
+}
+
+test "chords that hide from every scan read just as a real key does" {
+  var ghostly = with_chords_inside_scans(100ms)
+  var real = Keyboard.new("xx \n xx", Timing { scan_every: 100ms, repeat: none })
+  real.grid.hold(key(1, 0), 0ms, 1s)
+  real.grid.hold(key(1, 1), 150ms, 350ms)
+  expect reads_until(edit ghostly, 900ms) == reads_until(edit real, 900ms)
+}
