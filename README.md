@@ -78,7 +78,7 @@ These hold whatever the pins and the clock return:
   when it read open in the latest scan.
 - A scan queues a key's press just when it has been certain in every scan for the debounce time that
   you chose, and its release just when it has read open for that long. Only `release_all` drops a
-  queued event, and `poll` doesn't return none while one is waiting.
+  queued press or release, and `poll` doesn't return none while one is waiting.
 - Each key's presses and releases alternate, starting with a press, and only a key that's down
   repeats. `release_all` queues a release for just the keys that are down, and stops every debounce
   timer.
@@ -86,7 +86,8 @@ These hold whatever the pins and the clock return:
   driven every row that has a key, then armed every such column, and then read that none of them is
   active.
 - `wait` doesn't pause or sleep if a press or a release is waiting. Otherwise, unless the scanner is
-  idle, it asks to pause until `scan_every` after the last scan began.
+  idle, it asks to pause until `scan_every` after the last scan began. `poll` always waits before it
+  scans, and `scan` never pauses or sleeps.
 - No index, shift or sum in the scanner goes out of range. Finding ghosts, debouncing and taking an
   event don't allocate.
 
@@ -102,9 +103,9 @@ you keep calling, the clock moves on, and the grid's waits return. The proofs ab
 calls to `Grid` assume that your provider doesn't call the port itself.
 
 ## What's only tested
-- That no ghost gets through while contacts move or bounce in the middle of a scan, and that a whole
-  stroke is one press and one release. Random typing on random grids is compared with what the
-  fingers did.
+- That ghosts are held back while contacts move or bounce in the middle of a scan, apart from the
+  case above, and that a whole stroke is one press and one release. Random typing on random grids,
+  at the default scan rate and debounce time, is compared with what the fingers did.
 - That repeats do come, for which key, and when.
 - That the scanner does become idle, and when.
 - That a key wakes the scanner, at whichever microsecond of going to sleep it's pressed.

@@ -55,6 +55,7 @@ pub fn SimulatedGrid.new(
 }
 
 // Scripts one stroke. The contact chatters for `bounce` after it closes, and again after it opens.
+// If two strokes of one key overlap, chatter included, the key is open once the first has ended.
 pub fn SimulatedGrid.hold(
   edit self,
   key: Key,
