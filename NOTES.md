@@ -1,25 +1,22 @@
 # Notes
 
 ## Open questions
-- **Is sampling good enough for "never"?** Two switches that move in the middle of a scan can hide a
-  loop, and README.md says what can get through then. It's an exception to rules 1 and 6. The pins
-  read just as they do for a real key, so it can only be made rarer. Asking for more than two scans,
-  or restarting the timers after a stall, would do that, but a slow caller would lose short strokes.
-- **May the scanner sleep while a key is held?** The spec says that a key held as it goes to sleep
-  wakes it, so here it doesn't: "idle" means that no key reads closed. A key that's stuck down
-  therefore keeps the scanner awake.
-- **Which keys repeat?** The spec doesn't say. Only the latest key to be pressed does, as on a PC.
+None.
 
 ## Rules that must always hold
-1. I never get a key that I didn't press: a key that other closed switches could explain is never
-   newly reported as pressed, however long the loop is.
-2. A key that I hold, and that nothing else could explain, is reported.
-3. No key sticks or lets go twice: every press gets exactly one release. Apart from `release_all`,
-   a key isn't released while it reads closed.
+1. I never get a key that I didn't press, with stuck keys or without: a key that other closed
+   switches could explain is never newly reported as pressed, however long the loop is. The owner
+   has accepted README.md's limit for switches that move within a scan, here and in rule 6.
+2. A key that I hold, and that nothing else could explain, is reported, unless it's stuck.
+3. Every press gets exactly one release. Apart from `release_all`, and from becoming stuck, a key
+   isn't released while it reads closed.
 4. One stroke is one press, however the contact bounces within the debounce time.
-5. The keyboard never sleeps through my key, even one that I press just as it goes to sleep, and it
-   never sleeps with a key still down.
+5. The keyboard never sleeps through my key, even one that I press just as it goes to sleep. It only
+   sleeps until an interrupt when every switch is open, and no key is down or stuck.
 6. A key repeats only while it's certain that I'm still holding it.
+7. A stuck key types nothing more until I've let it go, and then it works again.
+8. A stuck key never makes the keyboard deaf: a long enough stroke of any key that nothing else could
+   explain arrives, even in the stuck key's row or column, and even while the scanner dozes.
 
 ## Other rules
 - A key has to read the same in at least two scans, even with a debounce time of 0. The time runs
@@ -31,13 +28,28 @@
 - Within one scan, releases come first, then presses, then a repeat. Each kind is in order of row
   and then column.
 - The grid isn't scanned again until the last scan's presses and releases have been taken.
-- When the repeating key is released, an earlier key that's still held doesn't take over.
+- Only the latest key to be pressed repeats. When it's released, an earlier key that's still held
+  doesn't take over.
 - If the repeating key is in doubt for even one scan, its repeat delay starts again.
 - Repeats that a slow caller misses are dropped, and don't come in a burst.
 - After `release_all`, presses that weren't taken are dropped. If scanning goes on, a key that's
-  still held is debounced and pressed anew.
+  still held is debounced and pressed anew, unless it's stuck.
 - `sleep_after` runs from the first scan that finds every switch open, so a new scanner always scans
   before it sleeps.
 - After a wake that finds no key, the scanner goes straight back to sleep.
+- A key that's down or held back becomes stuck in the first scan that reads it closed, once it has
+  read closed for `stuck_after` and no key has been pressed for that long. An opening too short to
+  count as a release doesn't restart its time, and one that's long enough frees it, with no event.
+- A key's time runs from the end of the first scan that reads it closed. A press counts from the
+  start of the scan that finds it, so a press in the very scan where Shift would become stuck keeps
+  Shift down.
+- A key that was down is released by the scan that gives up on it. `is_down` turns false and
+  `is_stuck` turns true as that release is taken, so they're never both true.
+- The scanner dozes once no key is down, and the stuck keys have all read closed with no others for
+  `sleep_after`. It then looks once each `doze_every`, or each `scan_every` if that's longer. Any
+  change that a look finds brings back the full rate, and starts `sleep_after` again.
+- With a stuck time, it doesn't sleep or doze until each key that it has seen closed is stuck or has
+  read open for the debounce time. That only shows if `sleep_after` is no longer than `debounce`.
+- `release_all` doesn't end a doze, and leaves the times toward being stuck or freed as they are.
 - Rows with no keys are never driven, and columns with no keys are ignored.
 - A map is refused if it has no keys, or if its rows differ in length.
