@@ -13,6 +13,7 @@ import ./src/masks
 import ./src/repeater { Repeater }
 import ./src/reporter { Reporter }
 import ./src/snapshot { Snapshot, pins_show }
+import ./src/stuck { StuckKeys }
 
 pub type Event = reporter.Event
 pub type Interval = repeater.Interval
@@ -62,12 +63,19 @@ pub data Timing {
   // How long the scans have to find every switch open before the scanner sleeps. With none, it
   // never does.
   sleep_after: Delay? = 100ms,
+
+  // How long a key has to read closed, with no key being pressed, before it counts as stuck. With
+  // none, no key ever does.
+  stuck_after: Interval? = none,
 }
 
 pub type Scanner {
   timing: Timing,
   seen: Snapshot,
   debouncers: List<Debouncer>,
+  stuck: StuckKeys,
+
+  // Whether any key is on its way to being pressed, released, stuck or freed.
   is_settling: Bool = false,
   reporter: Reporter,
   repeater: Repeater,
@@ -83,6 +91,7 @@ pub type Scanner {
   is_releasing_all: ProofOnly<Bool> = proof_only(false),
 }
   claim @debouncers.size == @seen.readings.size and @reporter.down.size == @seen.readings.size
+  claim @stuck.keys.size == @seen.readings.size and @stuck.limit == @timing.stuck_after
   claim if @repeater.key is some(key) { layout.includes(@reporter.down, key) }
 
   // Only a certain key is ever waiting to be pressed.
@@ -101,7 +110,7 @@ pub type Scanner {
   // No change is overlooked. Unless some key is being timed, every change has been queued.
   claim @is_settling or every key: Key {
     timer(@debouncers, key) is none
-      and if has_changed(@seen, @reporter.down, key) { @reporter.is_due(key) }
+      and if has_changed(@seen, @reporter.down, @stuck.keys, key) { @reporter.is_due(key) }
   }
 
   // A key that's in doubt isn't due to repeat.
@@ -109,10 +118,11 @@ pub type Scanner {
 
   claim every pub method { @timing == old @timing and @seen.layout == old @seen.layout }
 
-// Whether the last scan disagrees with what the caller has been told: a key that's up is certain,
-// or one that's down reads open.
-spec fn has_changed(seen: Snapshot, down: [u64], key: Key) -> Bool {
-  if layout.includes(down, key) { not seen.reads_closed(key) } else { seen.is_certain(key) }
+// Whether the last scan disagrees with what the caller has been told: a key that's up is certain
+// and isn't stuck, or one that's down reads open.
+spec fn has_changed(seen: Snapshot, down: [u64], stuck_keys: [u64], key: Key) -> Bool {
+  if layout.includes(down, key) { return not seen.reads_closed(key) }
+  seen.is_certain(key) and not layout.includes(stuck_keys, key)
 }
 
 spec fn timer(debouncers: [Debouncer], key: Key) -> Duration? {
@@ -136,6 +146,7 @@ pub fn Scanner.new(layout: Layout, timing: Timing = Timing {}) -> Scanner {
     timing,
     seen: Snapshot.new(layout),
     debouncers: List.filled(rows, Debouncer.new()),
+    stuck: StuckKeys.new(rows, timing.stuck_after),
     reporter: Reporter.new(rows),
     repeater: Repeater.new(timing.repeat),
   }
@@ -178,7 +189,7 @@ pub fn Scanner.poll(edit self) -> Event? fails NoAnswer uses Grid {
   claim if old @reporter.has_due { succeeds and result is some(:press(_) | :release(_)) }
   claim if succeeds and result is none {
     Grid.read called and every key: Key {
-      if has_changed(@seen, @reporter.down, key) {
+      if has_changed(@seen, @reporter.down, @stuck.keys, key) {
         match timer(old @debouncers, key) {
           some(since) => timer(@debouncers, key) == since and @scanned_at - since < @timing.debounce
           none => timer(@debouncers, key) is not none
@@ -199,7 +210,7 @@ pub fn Scanner.poll(edit self) -> Event? fails NoAnswer uses Grid {
       or (last Grid.now returned end and every key: Key {
         is_debounced(
           timer(old @debouncers, key),
-          has_changed(@seen, old @reporter.down, key),
+          has_changed(@seen, old @reporter.down, @stuck.keys, key),
           Span { start: @scanned_at, end },
           @timing.debounce,
           is_kept(@reporter, result, key),
@@ -288,7 +299,7 @@ pub fn Scanner.scan(edit self) uses Grid {
     last Grid.now returned end and every key: Key {
       is_debounced(
         timer(old @debouncers, key),
-        has_changed(@seen, @reporter.down, key),
+        has_changed(@seen, @reporter.down, @stuck.keys, key),
         Span { start: @scanned_at, end },
         @timing.debounce,
         @reporter.is_due(key),
@@ -318,7 +329,10 @@ pub fn Scanner.scan(edit self) uses Grid {
   @quiet_since = if @seen.is_any_closed { none } else { some(@quiet_since else start) }
   if is_different or @is_settling {
     span = Span { start, end: Grid.now() }
-    @is_settling = settle(@seen, edit @debouncers, edit @reporter, span, @timing.debounce)
+    delay = @timing.debounce
+    is_debouncing = settle(@seen, @stuck.keys, edit @debouncers, edit @reporter, span, delay)
+    is_timing_holds = @stuck.update(@seen, edit @reporter, span, delay)
+    @is_settling = is_debouncing or is_timing_holds
   }
 
   // A key that's in a loop reads closed even after it's let go, so doubt starts its delay again.
@@ -353,7 +367,7 @@ pub fn Scanner.next_event(edit self) -> Event? {
 }
 
 // Queues a release for every key that's down. Call it before you stop, and take the events. If you
-// scan again, a key that's still held is pressed anew.
+// scan again, a key that's still held is pressed anew, unless it's stuck.
 pub fn Scanner.release_all(edit self) {
   claim @reporter.down == old @reporter.down and @reporter.due == @reporter.down
   claim every key: Key { timer(@debouncers, key) is none }
@@ -369,13 +383,18 @@ pub fn Scanner.release_all(edit self) {
 pub fn Scanner.is_down(self, key: Key) -> Bool { layout.includes(@reporter.down, key) }
 
 // Whether this key read closed in the last scan, but isn't being pressed because it could be a
-// ghost.
+// ghost. A stuck key isn't held back.
 pub fn Scanner.is_held_back(self, key: Key) -> Bool {
   @seen.layout.has(key)
     and @seen.reads_closed(key)
     and not @seen.is_certain(key)
     and not @is_down(key)
+    and not @stuck.has(key)
 }
+
+// Whether the scanner has given up on this key until it's let go. For a key that was down, that's
+// so from when you're given its release.
+pub fn Scanner.is_stuck(self, key: Key) -> Bool { @stuck.has(key) and not @is_down(key) }
 
 // Whether the keys have all been up for long enough that the next wait will sleep.
 pub fn Scanner.is_idle(self) -> Bool {
@@ -404,18 +423,20 @@ fn sleep(map: Layout) fails NoAnswer {
 // Queues the changes that have lasted for `delay`, and returns whether any others are being timed.
 fn settle(
   seen: Snapshot,
+  stuck_keys: [u64],
   edit debouncers: [Debouncer],
   edit reports: Reporter,
   scan: Span,
   delay: Duration,
 ) -> Bool {
   require debouncers.size == seen.readings.size, reports.down.size == debouncers.size
+  require stuck_keys.size == debouncers.size
   proved require not reports.has_due
   claim reports.down == old reports.down
   claim every key: Key {
     is_debounced(
       timer(old debouncers, key),
-      has_changed(seen, reports.down, key),
+      has_changed(seen, reports.down, stuck_keys, key),
       scan,
       delay,
       reports.is_due(key),
@@ -436,7 +457,7 @@ fn settle(
       if key.row < row {
         is_debounced(
           timer(old debouncers, key),
-          has_changed(seen, reports.down, key),
+          has_changed(seen, reports.down, stuck_keys, key),
           scan,
           delay,
           reports.is_due(key),
@@ -450,7 +471,7 @@ fn settle(
     // What's debounced is being certain, and not just reading closed. Otherwise a ghost would get
     // through in any one scan that missed its loop.
     down = reports.down[row]
-    changed = (seen.certain[row] & ~down) | (down & ~seen.readings[row])
+    changed = (seen.certain[row] & ~down & ~stuck_keys[row]) | (down & ~seen.readings[row])
     reports.queue(row, debouncers[row].settle(changed, scan, delay))
     waiting |= debouncers[row].waiting
   }

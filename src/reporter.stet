@@ -58,6 +58,9 @@ pub fn Reporter.queue(edit self, row: Line, keys: u64) {
   if keys != 0 { @has_due = true }
 }
 
+// Whether a press is waiting to be taken.
+pub fn Reporter.has_press(self) -> Bool { @has_due and @first_due(is_down: false) is not none }
+
 // Queues a release for every key that's down, and drops the presses that haven't been taken.
 pub fn Reporter.release_all(edit self) {
   @due[..].copy_from(@down)

@@ -13,6 +13,11 @@ pub fn Keyboard.new(drawing: Str, timing: Timing = Timing {}, seed: u64 = 0) -> 
   Keyboard { grid: SimulatedGrid.new(layout, seed), scanner: Scanner.new(layout, timing) }
 }
 
+// A full 8 by 16 grid.
+pub fn Keyboard.full(timing: Timing) -> Keyboard {
+  Keyboard.new("xxxxxxxxxxxxxxxx\n".repeat(8), timing)
+}
+
 pub fn Keyboard.listen_until(edit self, end: Duration) -> List<Heard> {
   var heard = List<Heard>()
   @grid.set_alarm(end)
@@ -25,6 +30,12 @@ pub fn Keyboard.listen_until(edit self, end: Duration) -> List<Heard> {
   }
 
   heard
+}
+
+// The presses and releases, each with the millisecond in which it came.
+pub fn Keyboard.strokes_until(edit self, end: Duration) -> List<(Int, Event)> {
+  strokes = @listen_until(end).filter(heard => heard.event is not :repeat(_))
+  strokes.map(heard => (heard.at.ms(), heard.event))
 }
 
 pub fn Keyboard.events_until(edit self, end: Duration) -> List<Event> {

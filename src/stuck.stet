@@ -1,0 +1,75 @@
+// Gives up on keys that have been closed for too long, and frees them once they're let go.
+import ./debounce { Span }
+import ./holds { Hold, HoldTimer, is_followed }
+import ./layout { Key, includes }
+import ./repeater { Interval }
+import ./reporter { Reporter }
+import ./snapshot { Snapshot }
+
+pub type StuckKeys {
+  // The stuck time. With none, nothing is timed.
+  pub readonly limit: Interval?,
+
+  // For each row, the columns whose keys are stuck.
+  pub readonly keys: List<u64>,
+  timers: List<HoldTimer>,
+
+  // When the last scan that found a press began.
+  pub readonly pressed_at: Duration = 0s,
+}
+  claim @timers.size == if @limit is none { 0 } else { @keys.size }
+  claim every key: Key {
+    if @has(key) { @hold(key).closed_at is not none }
+  }
+
+pub fn StuckKeys.new(rows: Size, limit: Interval?) -> StuckKeys {
+  timers = List.filled(if limit is none { 0 } else { rows }, HoldTimer.new())
+  StuckKeys { limit, keys: List.filled(rows, u64(0)), timers }
+}
+
+pub fn StuckKeys.has(self, key: Key) -> Bool { includes(@keys, key) }
+
+pub spec fn StuckKeys.hold(self, key: Key) -> Hold {
+  if key.row < @timers.size {
+    @timers[key.row].hold(key.column)
+  } else {
+    Hold { closed_at: none, opened_at: none }
+  }
+}
+
+// Follows a scan whose presses and releases have been queued, and queues a release for each key
+// that becomes stuck while it's down. Returns whether any key is on its way to being stuck or
+// freed.
+pub fn StuckKeys.update(
+  edit self,
+  seen: Snapshot,
+  edit reports: Reporter,
+  scan: Span,
+  debounce: Duration,
+) -> Bool {
+  require @keys.size == seen.readings.size, reports.down.size == @keys.size
+
+  limit = @limit else return false
+
+  // A press in this very scan counts, or Shift could be released just ahead of its letter.
+  if reports.has_press() { @pressed_at = scan.start }
+  is_typing = scan.start - @pressed_at < limit
+
+  var waiting: u64 = 0
+  for row in 0..@keys.size {
+    closed = seen.readings[row] & seen.layout.switches[row]
+    @timers[row].follow(closed, scan, debounce)
+    held = @timers[row].held
+    @keys[row] &= held
+    if not is_typing {
+      down_or_held_back = closed & (reports.down[row] | ~seen.certain[row]) & ~@keys[row]
+      overdue = @timers[row].held_for(down_or_held_back, limit, scan.start)
+      reports.queue(row, overdue & reports.down[row])
+      @keys[row] |= overdue
+    }
+
+    waiting |= held & ~(closed & @keys[row])
+  }
+
+  waiting != 0
+}
