@@ -60,13 +60,16 @@ pub data Timing {
   // With none, keys don't repeat.
   repeat: Repeat? = Repeat {},
 
-  // How long the scans have to find every switch open before the scanner sleeps. With none, it
-  // never does.
+  // How long the scans have to find every switch open before the scanner sleeps, or find just
+  // the stuck keys closed before it dozes. With none, it does neither.
   sleep_after: Delay? = 100ms,
 
   // How long a key has to read closed, with no key being pressed, before it counts as stuck. With
   // none, no key ever does.
   stuck_after: Interval? = none,
+
+  // How often the scanner looks at the grid while it dozes, unless `scan_every` is longer.
+  doze_every: Interval = 25ms,
 }
 
 pub type Scanner {
@@ -86,6 +89,10 @@ pub type Scanner {
 
   // If the last scan found every switch open, when the first in that run of scans began.
   quiet_since: Duration? = none,
+
+  // If the last scan found just the stuck keys closed, when the first in that run of scans began.
+  steady_since: Duration? = none,
+  dozes: Bool = false,
 
   // Whether `release_all` has been called since the last scan.
   is_releasing_all: ProofOnly<Bool> = proof_only(false),
@@ -322,10 +329,9 @@ pub fn Scanner.scan(edit self) uses Grid {
   @is_releasing_all = proof_only(false)
   start = Grid.now()
   @scanned_at = start
-  @next_scan = start + @timing.scan_every
 
   // Most scans find what the last one did, and have nothing more to do.
-  is_different = @seen.refresh()
+  is_different = @seen.refresh(is_look: @dozes)
   @quiet_since = if @seen.is_any_closed { none } else { some(@quiet_since else start) }
   if is_different or @is_settling {
     span = Span { start, end: Grid.now() }
@@ -333,7 +339,17 @@ pub fn Scanner.scan(edit self) uses Grid {
     is_debouncing = settle(@seen, @stuck.keys, edit @debouncers, edit @reporter, span, delay)
     is_timing_holds = @stuck.update(@seen, edit @reporter, span, delay)
     @is_settling = is_debouncing or is_timing_holds
+    if is_different { @steady_since = none }
+    if @stuck.are_alone(@seen) { @steady_since = @steady_since else start }
   }
+
+  // Whatever the sleep time is, a change is always followed by a scan at the full rate.
+  @dozes = @steady_since is some(since)
+    and @timing.sleep_after is some(sleep_after)
+    and start - since >= sleep_after
+    and not (is_different or @is_settling or @reporter.has_due)
+  @next_scan = start
+    + if @dozes { max(@timing.doze_every, @timing.scan_every) } else { @timing.scan_every }
 
   // A key that's in a loop reads closed even after it's let go, so doubt starts its delay again.
   if @repeater.key is some(key) and not @seen.is_certain(key) { @repeater.start(key, start) }
@@ -408,6 +424,10 @@ pub fn Scanner.is_idle(self) -> Bool {
   quiet_since = @quiet_since else return false
   not (@is_settling or @reporter.has_due) and @scanned_at - quiet_since >= sleep_after
 }
+
+// Whether only stuck keys have been closed for long enough that the scans have slowed down. A
+// scanner that's dozing isn't idle.
+pub fn Scanner.is_dozing(self) -> Bool { @dozes }
 
 // The order matters. With the rows driven, a key that closes after `arm` makes an edge, and one
 // that closed before it is seen by the read. If the read came first, a key could slip in between.

@@ -29,8 +29,10 @@ pub fn Snapshot.new(layout: Layout) -> Snapshot {
   Snapshot { layout, readings: open, certain: open }
 }
 
-// Reads the grid, and returns whether any row reads differently.
-pub fn Snapshot.refresh(edit self) -> Bool uses Grid {
+// Reads the grid, and returns whether any read differs from the last scan. A look is for when a
+// change is unlikely: it reads the open rows together, and only goes through them if that finds
+// one.
+pub fn Snapshot.refresh(edit self, is_look: Bool) -> Bool uses Grid {
   claim @layout == old @layout
   claim result or (@readings == old @readings and @certain == old @certain)
   claim before Grid.read() { Grid.drive.calls.size == Grid.read.calls.size + 1 }
@@ -38,8 +40,15 @@ pub fn Snapshot.refresh(edit self) -> Bool uses Grid {
 
   // If every switch was open, one read of all the rows together shows whether they still are.
   if not @is_any_closed and read_rows(@layout, @layout.used_rows) == 0 { return false }
-  var changes: u64 = 0, closed: u64 = 0
-  for row, switches in @layout.switches {
+  var changes: u64 = 0, closed: u64 = 0, rows = @layout.used_rows
+  open_rows = if is_look { @open_rows() } else { 0 }
+  if open_rows != 0 {
+    // This counts as a change even if it's a bounce, and is over by the time its own row is read.
+    changes = read_rows(@layout, open_rows)
+    if changes == 0 { rows &= ~open_rows }
+  }
+
+  for row in 0..@readings.size {
     invariant @readings.size == old @readings.size and (changes != 0 or @readings == old @readings)
     invariant (closed != 0) == any done in 0..row { @readings[done] != 0 }
     invariant every at, keys in @layout.switches {
@@ -52,7 +61,7 @@ pub fn Snapshot.refresh(edit self) -> Bool uses Grid {
         or was_read(@layout, Grid.drive.calls, Grid.read.calls, masks.only(done), @readings[done])
     }
 
-    if switches == 0 { continue }
+    if not masks.has(rows, row) { continue }
     reading = read_rows(@layout, masks.only(row))
     changes |= reading ^ @readings[row]
     closed |= reading
@@ -65,6 +74,16 @@ pub fn Snapshot.refresh(edit self) -> Bool uses Grid {
   }
 
   changes != 0
+}
+
+// The rows that have keys, and in which nothing read closed.
+fn Snapshot.open_rows(self) -> u64 {
+  var rows = @layout.used_rows
+  for row, reading in @readings {
+    if reading != 0 { rows &= ~masks.only(row) }
+  }
+
+  rows
 }
 
 fn read_rows(map: Layout, rows: u64) -> u64 {

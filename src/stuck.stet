@@ -73,3 +73,17 @@ pub fn StuckKeys.update(
 
   waiting != 0
 }
+
+// Whether there are stuck keys, and the last scan read them all closed, and no others.
+pub fn StuckKeys.are_alone(self, seen: Snapshot) -> Bool {
+  require @keys.size == seen.readings.size
+
+  if not seen.is_any_closed { return false }
+  for row, keys in @keys {
+    // Stuck keys can make an empty crossing read closed, but only in their own rows.
+    crossings = if keys == 0 { u64.max_value() } else { seen.layout.switches[row] }
+    if (seen.readings[row] & crossings) != keys { return false }
+  }
+
+  true
+}

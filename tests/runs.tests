@@ -18,6 +18,13 @@ pub fn Keyboard.full(timing: Timing) -> Keyboard {
   Keyboard.new("xxxxxxxxxxxxxxxx\n".repeat(8), timing)
 }
 
+// A full grid on which (0, 0) closes at 10ms, and stays closed.
+pub fn Keyboard.jammed(timing: Timing = Timing { stuck_after: 2s }) -> Keyboard {
+  var board = Keyboard.full(timing)
+  board.grid.set_contact(key(0, 0), true, 10ms)
+  board
+}
+
 pub fn Keyboard.listen_until(edit self, end: Duration) -> List<Heard> {
   var heard = List<Heard>()
   @grid.set_alarm(end)

@@ -4,14 +4,8 @@ import ./runs { Keyboard, key }
 const timing = Timing { stuck_after: 2s }
 const jam = key(0, 0)
 
-fn jammed() -> Keyboard {
-  var board = Keyboard.full(timing)
-  board.grid.set_contact(jam, true, 10ms)
-  board
-}
-
 test "a jammed key repeats until the stuck time, and is then released for good" {
-  var board = jammed()
+  var board = Keyboard.jammed()
   expect board.listen_until(3s).map(one => (one.at.ms(), one.event))
     == [(16, :press(jam))]
       + List.filled_by(46, count => (516 + 33 * count, Event.repeat(jam)))
@@ -22,8 +16,7 @@ test "a jammed key repeats until the stuck time, and is then released for good" 
 }
 
 test "with no stuck time, a jammed key is never released" {
-  var board = Keyboard.full(Timing {})
-  board.grid.set_contact(jam, true, 10ms)
+  var board = Keyboard.jammed(Timing {})
   expect board.strokes_until(10s) == [(16, :press(jam))]
   expect board.scanner.is_down(jam) and not board.scanner.is_stuck(jam)
 }
@@ -59,7 +52,7 @@ test "Shift stays down while I type" {
 }
 
 test "a press in the very scan where Shift would become stuck keeps it down" {
-  var board = jammed()
+  var board = Keyboard.jammed()
   board.grid.hold(key(2, 2), 2010ms, 2100ms)
   expect board.strokes_until(5s) == [
     (16, :press(jam)),
@@ -90,7 +83,7 @@ test "a book's keys and its ghost become stuck, and none is pressed as it comes 
 }
 
 test "a stuck key still makes ghosts, and they're held back" {
-  var board = jammed()
+  var board = Keyboard.jammed()
   board.grid.hold(key(0, 1), 3000ms, 3400ms)
   board.grid.hold(key(1, 0), 3100ms, 3600ms)
   _ = board.events_until(2999ms)
@@ -102,7 +95,7 @@ test "a stuck key still makes ghosts, and they're held back" {
 }
 
 test "a key that has only just closed doesn't become stuck, and release_all doesn't free one" {
-  var board = jammed()
+  var board = Keyboard.jammed()
   board.grid.hold(key(1, 1), 2014ms, 2114ms)
   expect board.strokes_until(2018ms) == [(16, :press(jam)), (2016, :release(jam))]
   expect not board.scanner.is_stuck(key(1, 1))
@@ -112,7 +105,7 @@ test "a key that has only just closed doesn't become stuck, and release_all does
 }
 
 test "a key is stuck as its release arrives, which is once and in order, even with release_all" {
-  var board = jammed()
+  var board = Keyboard.jammed()
   board.grid.hold(key(0, 1), 10ms, 2010ms)
   board.grid.set_contact(key(0, 2), true, 10ms)
   _ = board.events_until(2015ms)
