@@ -78,7 +78,7 @@ pub type Scanner {
   debouncers: List<Debouncer>,
   stuck: StuckKeys,
 
-  // Whether any key is on its way to being pressed, released, stuck or freed.
+  // Whether any key is being debounced, is on its way to being stuck, or is stuck.
   is_settling: Bool = false,
   reporter: Reporter,
   repeater: Repeater,
@@ -90,8 +90,7 @@ pub type Scanner {
   // If the last scan found every switch open, when the first in that run of scans began.
   quiet_since: Duration? = none,
 
-  // If the last scan found just the stuck keys closed, when the first in that run of scans began.
-  steady_since: Duration? = none,
+  // Whether the next scan is just a look at the stuck keys' rows, and at the rest together.
   dozes: Bool = false,
 
   // Whether `release_all` has been called since the last scan.
@@ -276,7 +275,9 @@ pub fn Scanner.wait(self) fails NoAnswer uses Grid {
 
 // Reads the grid once, for a caller that keeps its own schedule. It does nothing until the last
 // scan's presses and releases have been taken, so that none of them can be overwritten.
-pub fn Scanner.scan(edit self) uses Grid {
+//
+// This and `next_event` are inlined because the calls would add a tenth to a quiet poll.
+pub inline fn Scanner.scan(edit self) uses Grid {
   claim @reporter.down == old @reporter.down
   claim if old @reporter.has_due { identical(self, old self) and Grid.read never called }
 
@@ -329,34 +330,35 @@ pub fn Scanner.scan(edit self) uses Grid {
   @is_releasing_all = proof_only(false)
   start = Grid.now()
   @scanned_at = start
+  @next_scan = start + @timing.scan_every
 
   // Most scans find what the last one did, and have nothing more to do.
   is_different = @seen.refresh(is_look: @dozes)
   @quiet_since = if @seen.is_any_closed { none } else { some(@quiet_since else start) }
   if is_different or @is_settling {
     span = Span { start, end: Grid.now() }
-    delay = @timing.debounce
-    is_debouncing = settle(@seen, @stuck.keys, edit @debouncers, edit @reporter, span, delay)
-    is_timing_holds = @stuck.update(@seen, edit @reporter, span, delay)
-    @is_settling = is_debouncing or is_timing_holds
-    if is_different { @steady_since = none }
-    if @stuck.are_alone(@seen) { @steady_since = @steady_since else start }
-  }
+    @is_settling =
+      settle(@seen, @stuck.keys, edit @debouncers, edit @reporter, span, @timing.debounce)
+    if @stuck.limit is not none {
+      is_timing = @stuck.update(@seen, is_different, edit @reporter, span, @timing.debounce)
 
-  // Whatever the sleep time is, a change is always followed by a scan at the full rate.
-  @dozes = @steady_since is some(since)
-    and @timing.sleep_after is some(sleep_after)
-    and start - since >= sleep_after
-    and not (is_different or @is_settling or @reporter.has_due)
-  @next_scan = start
-    + if @dozes { max(@timing.doze_every, @timing.scan_every) } else { @timing.scan_every }
+      // Whatever the sleep time is, a change is always followed by a scan at the full rate.
+      is_busy = is_different or is_timing or @is_settling or @reporter.has_due
+      @dozes = not is_busy and has_lasted(@stuck.alone_since, @timing.sleep_after, start)
+      if @dozes {
+        @next_scan = start + max(@timing.doze_every, @timing.scan_every)
+      }
+
+      if @stuck.is_any_held { @is_settling = true }
+    }
+  }
 
   // A key that's in a loop reads closed even after it's let go, so doubt starts its delay again.
   if @repeater.key is some(key) and not @seen.is_certain(key) { @repeater.start(key, start) }
 }
 
 // Takes one of the events that the last scan found. It doesn't touch the grid.
-pub fn Scanner.next_event(edit self) -> Event? {
+pub inline fn Scanner.next_event(edit self) -> Event? {
   claim reporter.is_step(old @reporter.down, result, @reporter.down)
   claim if result is some(:press(key) | :repeat(key)) {
     detours.is_beyond_doubt(@seen.layout.switches, @seen.readings, key)
@@ -420,14 +422,17 @@ pub fn Scanner.is_idle(self) -> Bool {
     }
   }
 
-  sleep_after = @timing.sleep_after else return false
-  quiet_since = @quiet_since else return false
-  not (@is_settling or @reporter.has_due) and @scanned_at - quiet_since >= sleep_after
+  has_lasted(@quiet_since, @timing.sleep_after, @scanned_at)
+    and not (@is_settling or @reporter.has_due)
 }
 
 // Whether only stuck keys have been closed for long enough that the scans have slowed down. A
 // scanner that's dozing isn't idle.
 pub fn Scanner.is_dozing(self) -> Bool { @dozes }
+
+fn has_lasted(since: Duration?, time: Delay?, now: Duration) -> Bool {
+  time is some(needed) and since is some(start) and now - start >= needed
+}
 
 // The order matters. With the rows driven, a key that closes after `arm` makes an edge, and one
 // that closed before it is seen by the read. If the read came first, a key could slip in between.
@@ -492,6 +497,7 @@ fn settle(
     // through in any one scan that missed its loop.
     down = reports.down[row]
     changed = (seen.certain[row] & ~down & ~stuck_keys[row]) | (down & ~seen.readings[row])
+    if (changed | debouncers[row].waiting) == 0 { continue }
     reports.queue(row, debouncers[row].settle(changed, scan, delay))
     waiting |= debouncers[row].waiting
   }

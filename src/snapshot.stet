@@ -5,7 +5,7 @@ import ../keymatrix { Grid }
 import ./detours
 import ./ghosts
 import ./layout { Key, Layout }
-import ./masks
+import ./masks { Line }
 import ./wiring
 
 pub type Snapshot {
@@ -40,28 +40,31 @@ pub fn Snapshot.refresh(edit self, is_look: Bool) -> Bool uses Grid {
 
   // If every switch was open, one read of all the rows together shows whether they still are.
   if not @is_any_closed and read_rows(@layout, @layout.used_rows) == 0 { return false }
-  var changes: u64 = 0, closed: u64 = 0, rows = @layout.used_rows
+  var changes: u64 = 0, closed: u64 = 0, left = @layout.used_rows
   open_rows = if is_look { @open_rows() } else { 0 }
   if open_rows != 0 {
     // This counts as a change even if it's a bounce, and is over by the time its own row is read.
     changes = read_rows(@layout, open_rows)
-    if changes == 0 { rows &= ~open_rows }
+    if changes == 0 { left &= ~open_rows }
   }
 
-  for row in 0..@readings.size {
+  while left != 0 {
     invariant @readings.size == old @readings.size and (changes != 0 or @readings == old @readings)
-    invariant (closed != 0) == any done in 0..row { @readings[done] != 0 }
+    invariant (left & ~@layout.used_rows) == 0
+    invariant (closed != 0)
+      == any done in 0..@readings.size { not masks.has(left, done) and @readings[done] != 0 }
     invariant every at, keys in @layout.switches {
       if keys == 0 { @readings[at] == 0 }
     }
 
     invariant Grid.drive.calls.size == Grid.read.calls.size
-    invariant every done in 0..row {
-      @layout.switches[done] == 0
-        or was_read(@layout, Grid.drive.calls, Grid.read.calls, masks.only(done), @readings[done])
+    invariant every done in 0..@readings.size {
+      masks.has(left, done)
+        or is_read(@layout, Grid.drive.calls, Grid.read.calls, done, @readings[done])
     }
 
-    if not masks.has(rows, row) { continue }
+    row = masks.first(left)
+    left = masks.without_first(left)
     reading = read_rows(@layout, masks.only(row))
     changes |= reading ^ @readings[row]
     closed |= reading
@@ -100,29 +103,26 @@ pub fn Snapshot.is_certain(self, key: Key) -> Bool {
 }
 
 // Whether each row's reading is what the pins gave while just that row was driven, or is empty
-// because they gave nothing while every row was.
+// because they gave nothing while it was driven along with others.
 pub spec fn Snapshot.is_from(
   self,
   drives: [CallOf<Grid.drive>],
   reads: [CallOf<Grid.read>],
 ) -> Bool {
-  every row, reading in @readings {
-    @layout.switches[row] == 0
-      or was_read(@layout, drives, reads, masks.only(row), reading)
-      or (reading == 0 and was_read(@layout, drives, reads, @layout.used_rows, 0))
-  }
+  every row, reading in @readings { is_read(@layout, drives, reads, row, reading) }
 }
 
 // Drives and reads take turns, so each read goes with the drive in the same position.
-spec fn was_read(
+spec fn is_read(
   map: Layout,
   drives: [CallOf<Grid.drive>],
   reads: [CallOf<Grid.read>],
-  rows: u64,
+  row: Line,
   columns: u64,
 ) -> Bool {
-  any at in 0..min(drives.size, reads.size) {
-    drives[at].args.rows == rows
+  not masks.has(map.used_rows, row) or any at in 0..min(drives.size, reads.size) {
+    rows = drives[at].args.rows
+    (rows == masks.only(row) or (columns == 0 and masks.has(rows, row)))
       and reads[at].result is some(pins)
       and (pins & map.used_columns) == columns
   }

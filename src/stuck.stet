@@ -1,4 +1,5 @@
 // Gives up on keys that have been closed for too long, and frees them once they're let go.
+import hint
 import ./debounce { Span }
 import ./holds { Hold, HoldTimer, is_followed }
 import ./layout { Key, includes }
@@ -16,6 +17,12 @@ pub type StuckKeys {
 
   // When the last scan that found a press began.
   pub readonly pressed_at: Duration = 0s,
+
+  // Whether any key is stuck, or is being timed.
+  pub readonly is_any_held: Bool = false,
+
+  // If the last scan found just the stuck keys closed, when the first in that run of scans began.
+  pub readonly alone_since: Duration? = none,
 }
   claim @timers.size == if @limit is none { 0 } else { @keys.size }
   claim every key: Key {
@@ -43,19 +50,22 @@ pub spec fn StuckKeys.hold(self, key: Key) -> Hold {
 pub fn StuckKeys.update(
   edit self,
   seen: Snapshot,
+  is_different: Bool,
   edit reports: Reporter,
   scan: Span,
   debounce: Duration,
 ) -> Bool {
   require @keys.size == seen.readings.size, reports.down.size == @keys.size
 
+  // Inlined, this would slow the scans of those who have no stuck time.
+  hint.no_inline()
   limit = @limit else return false
 
   // A press in this very scan counts, or Shift could be released just ahead of its letter.
   if reports.has_press() { @pressed_at = scan.start }
   is_typing = scan.start - @pressed_at < limit
 
-  var waiting: u64 = 0
+  var waiting: u64 = 0, any_held: u64 = 0
   for row in 0..@keys.size {
     closed = seen.readings[row] & seen.layout.switches[row]
     @timers[row].follow(closed, scan, debounce)
@@ -69,17 +79,21 @@ pub fn StuckKeys.update(
     }
 
     waiting |= held & ~(closed & @keys[row])
+    any_held |= held
   }
 
+  @is_any_held = any_held != 0
+  since = if is_different { scan.start } else { @alone_since else scan.start }
+  @alone_since = if are_alone(@keys, seen) { since } else { none }
   waiting != 0
 }
 
 // Whether there are stuck keys, and the last scan read them all closed, and no others.
-pub fn StuckKeys.are_alone(self, seen: Snapshot) -> Bool {
-  require @keys.size == seen.readings.size
+fn are_alone(stuck: [u64], seen: Snapshot) -> Bool {
+  require stuck.size == seen.readings.size
 
   if not seen.is_any_closed { return false }
-  for row, keys in @keys {
+  for row, keys in stuck {
     // Stuck keys can make an empty crossing read closed, but only in their own rows.
     crossings = if keys == 0 { u64.max_value() } else { seen.layout.switches[row] }
     if (seen.readings[row] & crossings) != keys { return false }
