@@ -1,6 +1,6 @@
 // Random typing on random grids, judged by what the fingers really did.
 import random
-import ../keymatrix { Event, Key, Repeat, Timing }
+import ../keymatrix { Event, Interval, Key, Repeat, Timing }
 import ./circuit
 import ./runs { Heard, Keyboard, key }
 
@@ -15,8 +15,9 @@ type Stroke { key: Key, from: Duration, until: Duration, bounce: Duration }
 
 type Session { board: Keyboard, switches: List<Key>, strokes: List<Stroke> }
 
-fn random_session(seed: u64) -> Session {
-  var rng = random.new(seed), switches = List<Key>(), drawing = ""
+// Returns a map's drawing, and its switches.
+fn random_map(edit rng: random.Rng) -> (Text, List<Key>) {
+  var switches = List<Key>(), drawing = ""
   size = 2 + rng.below(4)
   for row in 0..size {
     for column in 0..size {
@@ -28,7 +29,14 @@ fn random_session(seed: u64) -> Session {
     drawing.add("\n")
   }
 
-  timing = Timing { repeat: Repeat { delay: 20ms, interval: 7ms }, sleep_after: rng.below(3) * 4ms }
+  (drawing, switches)
+}
+
+fn random_session(seed: u64, stuck_after: Interval? = none) -> Session {
+  var rng = random.new(seed)
+  (drawing, switches) = random_map(edit rng)
+  repeat = Repeat { delay: 20ms, interval: 7ms }
+  timing = Timing { repeat, sleep_after: rng.below(3) * 4ms, stuck_after }
   var board = Keyboard.new(drawing, timing, seed), strokes = List<Stroke>()
 
   // Short rests make loops, and long ones let the scanner sleep.
@@ -55,7 +63,8 @@ fn Session.stroke_at(self, pressed: Key, at: Duration) -> Int? {
 }
 
 test "every event is of a real stroke, and each stroke is pressed and released once" (seed: u64) {
-  var session = random_session(seed), down = Set<Key>(), pressed_strokes = Set<Int>()
+  var session = random_session(seed, stuck_after: each(none, some(3ms), some(40ms)))
+  var down = Set<Key>(), pressed_strokes = Set<Int>()
   for heard in session.board.listen_until(typing_time + 1s) {
     match heard.event {
       :press(pressed) => {
@@ -93,5 +102,39 @@ test "once the contacts are still, certain keys are down and open ones are up" (
       if circuit.is_certain(session.switches, closed, switch) { expect is_down }
       expect (is_down or is_held_back) == circuit.reads_closed(closed, switch)
     }
+  }
+}
+
+test "stuck keys make no ghost, hide no stroke, and work again once they're let go" (seed: u64) {
+  var rng = random.new(seed)
+  (drawing, switches) = random_map(edit rng)
+  timing = Timing { stuck_after: 60ms, sleep_after: rng.below(3) * 4ms }
+  var board = Keyboard.new(drawing, timing, seed), jammed = List<Key>()
+  for _ in 0..=rng.below(4) { jammed.push_unique(switches[rng.below(switches.size)]) }
+  for jam in jammed { board.grid.set_contact(jam, true, rng.below(20_000) * 1us) }
+  _ = board.events_until(150ms)
+  for switch in switches {
+    expect board.scanner.is_dozing()
+    if circuit.reads_closed(jammed, switch) {
+      expect board.scanner.is_stuck(switch)
+      continue
+    }
+
+    // A stroke is sure to arrive once it has been clean for 33ms.
+    from = board.grid.time + rng.below(25_000) * 1us
+    bounce = rng.below(longest_bounce.micros()) * 1us
+    board.grid.hold(switch, from, from + bounce + 33ms, bounce)
+    is_certain = circuit.is_certain(switches, jammed + [switch], switch)
+    expected: List<Event> = if is_certain { [:press(switch), :release(switch)] } else { [] }
+    expect board.events_until(from + 70ms) == expected
+  }
+
+  off = board.grid.time + rng.below(25_000) * 1us
+  for jam in jammed { board.grid.set_contact(jam, false, off) }
+  expect board.events_until(off + 33ms) == []
+  for jam in jammed {
+    from = board.grid.time
+    board.grid.hold(jam, from, from + 20ms)
+    expect board.events_until(from + 40ms) == [:press(jam), :release(jam)]
   }
 }
