@@ -13,7 +13,7 @@ import ./src/masks
 import ./src/repeater { Repeater }
 import ./src/reporter { Reporter }
 import ./src/snapshot { Snapshot, pins_show }
-import ./src/stuck { StuckKeys }
+import ./src/stuck { StuckKeys, is_closed_key }
 
 pub type Event = reporter.Event
 pub type Interval = repeater.Interval
@@ -105,9 +105,41 @@ pub type Scanner {
     if @reporter.will_press(key) { @seen.is_certain(key) }
   }
 
-  // Apart from `release_all`, only a key that reads open is ever waiting to be released.
+  // Apart from `release_all`, only a key that reads open or is stuck is ever waiting to be
+  // released.
   claim every key: Key {
-    if @reporter.will_release(key) { not @seen.reads_closed(key) or @is_releasing_all }
+    if @reporter.will_release(key) {
+      not @seen.reads_closed(key) or @is_releasing_all or @stuck.has(key)
+    }
+  }
+
+  // A stuck key is owed its release if it's still down, and otherwise nothing.
+  claim every key: Key {
+    if @stuck.has(key) {
+      @reporter.is_due(key) == layout.includes(@reporter.down, key)
+    }
+  }
+
+  claim every key: Key {
+    if layout.includes(@reporter.down, key) { @seen.layout.has(key) }
+  }
+
+  // With a stuck time, each key that reads closed is followed in every scan.
+  claim if @stuck.is_any_held { @is_settling }
+  claim @stuck.limit is none
+    or @stuck.is_any_held
+    or every key: Key { not is_closed_key(@seen, key) }
+
+  // It only dozes while no key is down, and the keys that read closed are just the stuck ones.
+  claim if @dozes {
+    @timing.stuck_after is not none
+      and @timing.sleep_after is not none
+      and @is_settling
+      and @stuck.keys.any(keys => keys != 0)
+      and not @reporter.has_due
+      and every key: Key {
+        not layout.includes(@reporter.down, key) and @stuck.has(key) == is_closed_key(@seen, key)
+      }
   }
 
   claim if @is_releasing_all { @is_settling }
@@ -142,7 +174,7 @@ spec fn is_kept(reports: Reporter, taken: Event?, key: Key) -> Bool {
 
 pub fn Scanner.new(layout: Layout, timing: Timing = Timing {}) -> Scanner {
   claim every key: Key {
-    not result.is_down(key) and timer(result.debouncers, key) is none
+    not (result.is_down(key) or result.is_stuck(key)) and timer(result.debouncers, key) is none
   }
 
   claim result.timing == timing and result.seen.layout == layout
@@ -167,7 +199,12 @@ pub fn Scanner.poll(edit self) -> Event? fails NoAnswer uses Grid {
   }
 
   claim if succeeds and result is some(:release(key)) {
-    not @seen.reads_closed(key) or old @is_releasing_all
+    not @seen.reads_closed(key) or old @is_releasing_all or @is_stuck(key)
+  }
+
+  // A stuck key types nothing.
+  claim if succeeds and result is some(:press(key) | :repeat(key) | :release(key)) {
+    not (old self).is_stuck(key)
   }
 
   // It only reaches the grid by a wait and then one scan, so their claims cover all that it does.
@@ -175,7 +212,7 @@ pub fn Scanner.poll(edit self) -> Event? fails NoAnswer uses Grid {
   claim before Scanner.scan(_) { Scanner.wait returned _ and Scanner.scan never called }
 
   // If it scans a grid on which nothing moves, it only presses or repeats a key that's really
-  // held, and only releases one that really isn't.
+  // held, and only releases one that really isn't, or that has become stuck.
   claim before Grid.read() { Grid.drive.calls.size == Grid.read.calls.size + 1 }
   claim every closed: List<u64> {
     if succeeds
@@ -183,7 +220,7 @@ pub fn Scanner.poll(edit self) -> Event? fails NoAnswer uses Grid {
         and pins_show(@seen.layout, closed, Grid.drive.calls, Grid.read.calls) {
       match result {
         some(:press(key) | :repeat(key)) => layout.includes(closed, key)
-        some(:release(key)) => not layout.includes(closed, key)
+        some(:release(key)) => not layout.includes(closed, key) or @is_stuck(key)
         none => true
       }
     }
@@ -219,8 +256,24 @@ pub fn Scanner.poll(edit self) -> Event? fails NoAnswer uses Grid {
           has_changed(@seen, old @reporter.down, @stuck.keys, key),
           Span { start: @scanned_at, end },
           @timing.debounce,
-          is_kept(@reporter, result, key),
+          is_kept(@reporter, result, key) and not @stuck.has(key),
           timer(@debouncers, key),
+        )
+      })
+  }
+
+  // Only its scan makes a key stuck or frees it.
+  claim if Grid.read never called { identical(@stuck, old @stuck) }
+  claim if succeeds {
+    Grid.read never called
+      or (last Grid.now returned end and every key: Key {
+        @stuck.follows(
+          old @stuck,
+          @seen,
+          old @reporter.down,
+          Span { start: @scanned_at, end },
+          @timing.debounce,
+          key,
         )
       })
   }
@@ -247,9 +300,9 @@ pub fn Scanner.wait(self) fails NoAnswer uses Grid {
 
   claim Grid.disarm.calls.size == Grid.arm.calls.size
 
-  // No key is left down during a sleep.
+  // No key is left down or stuck during a sleep.
   claim before Grid.wait_for_interrupt() {
-    every key: Key { not @is_down(key) }
+    every key: Key { not (@is_down(key) or @is_stuck(key)) }
   }
 
   // It parks the grid just when it's idle, and then sleeps unless it reads a key. Otherwise it
@@ -302,7 +355,8 @@ pub inline fn Scanner.scan(edit self) uses Grid {
     snapshot.still_pins_are_read_right(@seen, closed, Grid.drive.calls, Grid.read.calls)
   }
 
-  // An event is queued for just those keys whose change has lasted for the debounce time.
+  // Stuck keys apart, an event is queued for just those whose change has lasted for the debounce
+  // time.
   claim if not old @reporter.has_due {
     last Grid.now returned end and every key: Key {
       is_debounced(
@@ -310,15 +364,38 @@ pub inline fn Scanner.scan(edit self) uses Grid {
         has_changed(@seen, @reporter.down, @stuck.keys, key),
         Span { start: @scanned_at, end },
         @timing.debounce,
-        @reporter.is_due(key),
+        @reporter.is_due(key) and not @stuck.has(key),
         timer(@debouncers, key),
       )
     }
   }
 
+  // Keys become stuck and are freed by the rule, and each press starts the stuck time again.
+  claim if not old @reporter.has_due {
+    last Grid.now returned end and every key: Key {
+      @stuck.follows(
+        old @stuck,
+        @seen,
+        @reporter.down,
+        Span { start: @scanned_at, end },
+        @timing.debounce,
+        key,
+      )
+    }
+  }
+
+  claim if not old @reporter.has_due and @timing.stuck_after is not none {
+    @stuck.pressed_at == if @reporter.has_press() { @scanned_at } else { old @stuck.pressed_at }
+  }
+
+  // A scan that changes any reading is followed at the full rate.
+  claim if @dozes { @seen.readings == old @seen.readings }
+
   claim if not old @reporter.has_due {
     Grid.now.calls[0].result == @scanned_at
-      and @next_scan == @scanned_at + @timing.scan_every
+      and @next_scan
+        == @scanned_at
+          + if @dozes { max(@timing.scan_every, @timing.doze_every) } else { @timing.scan_every }
       and not @is_releasing_all
   }
 
@@ -364,7 +441,16 @@ pub inline fn Scanner.next_event(edit self) -> Event? {
     detours.is_beyond_doubt(@seen.layout.switches, @seen.readings, key)
   }
 
-  claim if result is some(:release(key)) { not @seen.reads_closed(key) or @is_releasing_all }
+  claim if result is some(:release(key)) {
+    not @seen.reads_closed(key) or @is_releasing_all or @is_stuck(key)
+  }
+
+  // A stuck key types nothing, and is stuck by the time that its release arrives.
+  claim if result is some(:press(key) | :repeat(key) | :release(key)) {
+    not (old self).is_stuck(key)
+  }
+
+  claim identical(@stuck, old @stuck) and @dozes == old @dozes
   claim if old @reporter.has_due { result is some(:press(_) | :release(_)) }
 
   // Nothing that's queued is lost, and no timer is disturbed.
@@ -390,6 +476,7 @@ pub fn Scanner.release_all(edit self) {
   claim @reporter.down == old @reporter.down and @reporter.due == @reporter.down
   claim every key: Key { timer(@debouncers, key) is none }
   claim identical(@seen, old @seen) and @next_scan == old @next_scan
+  claim identical(@stuck, old @stuck) and @dozes == old @dozes
 
   @reporter.release_all()
   @debouncers.fill(Debouncer.new())
@@ -418,7 +505,7 @@ pub fn Scanner.is_stuck(self, key: Key) -> Bool { @stuck.has(key) and not @is_do
 pub fn Scanner.is_idle(self) -> Bool {
   claim if result {
     every key: Key {
-      not (@is_down(key) or @seen.reads_closed(key) or @reporter.is_due(key))
+      not (@is_down(key) or @is_stuck(key) or @seen.reads_closed(key) or @reporter.is_due(key))
     }
   }
 

@@ -67,6 +67,7 @@ pub fn HoldTimer.follow(edit self, closed: u64, scan: Span, debounce: Duration) 
 
 // Returns those of `keys` that have been held for at least `time`.
 pub fn HoldTimer.held_for(self, keys: u64, time: Duration, now: Duration) -> u64 {
+  claim (result & ~@held) == 0
   claim every column: Line {
     masks.has(result, column)
       == (masks.has(keys, column)
@@ -76,7 +77,7 @@ pub fn HoldTimer.held_for(self, keys: u64, time: Duration, now: Duration) -> u64
 
   var found: u64 = 0, left = keys & @held
   while left != 0 {
-    invariant (left & ~(keys & @held)) == 0
+    invariant (left & ~(keys & @held)) == 0 and (found & ~@held) == 0
     invariant every at: Line {
       is_done = masks.has(keys & @held, at) and not masks.has(left, at)
       masks.has(found, at) == (is_done and now - @since[at] >= time)

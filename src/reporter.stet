@@ -59,10 +59,22 @@ pub fn Reporter.queue(edit self, row: Line, keys: u64) {
 }
 
 // Whether a press is waiting to be taken.
-pub fn Reporter.has_press(self) -> Bool { @has_due and @first_due(is_down: false) is not none }
+pub fn Reporter.has_press(self) -> Bool {
+  claim result == any key: Key { @will_press(key) }
+
+  @has_due and @first_due(is_down: false) is not none
+}
 
 // Queues a release for every key that's down, and drops the presses that haven't been taken.
 pub fn Reporter.release_all(edit self) {
+  claim if @has_due {
+    any key: Key { layout.includes(@down, key) }
+  }
+
+  prove every row, keys in @down {
+    keys == 0 or layout.includes(@down, Key { row, column: masks.first(keys) })
+  }
+
   @due[..].copy_from(@down)
   @has_due = @due.any(keys => keys != 0)
 }

@@ -35,6 +35,7 @@ pub fn Snapshot.new(layout: Layout) -> Snapshot {
 pub fn Snapshot.refresh(edit self, is_look: Bool) -> Bool uses Grid {
   claim @layout == old @layout
   claim result or (@readings == old @readings and @certain == old @certain)
+  claim before Grid.drive(rows) { (rows & ~(old @layout).used_rows) == 0 }
   claim before Grid.read() { Grid.drive.calls.size == Grid.read.calls.size + 1 }
   claim Grid.read called and @is_from(Grid.drive.calls, Grid.read.calls)
 
@@ -49,7 +50,8 @@ pub fn Snapshot.refresh(edit self, is_look: Bool) -> Bool uses Grid {
   }
 
   while left != 0 {
-    invariant @readings.size == old @readings.size and (changes != 0 or @readings == old @readings)
+    invariant @readings.size == old @readings.size
+    invariant changes != 0 or every at in 0..@readings.size { @readings[at] == (old @readings)[at] }
     invariant (left & ~@layout.used_rows) == 0
     invariant (closed != 0)
       == any done in 0..@readings.size { not masks.has(left, done) and @readings[done] != 0 }
@@ -81,8 +83,19 @@ pub fn Snapshot.refresh(edit self, is_look: Bool) -> Bool uses Grid {
 
 // The rows that have keys, and in which nothing read closed.
 fn Snapshot.open_rows(self) -> u64 {
+  claim (result & ~@layout.used_rows) == 0
+  claim every row, reading in @readings {
+    masks.has(result, row) == (masks.has(@layout.used_rows, row) and reading == 0)
+  }
+
   var rows = @layout.used_rows
   for row, reading in @readings {
+    invariant (rows & ~@layout.used_rows) == 0
+    invariant every at in 0..@readings.size {
+      masks.has(rows, at)
+        == (masks.has(@layout.used_rows, at) and (at >= row or @readings[at] == 0))
+    }
+
     if reading != 0 { rows &= ~masks.only(row) }
   }
 

@@ -29,6 +29,9 @@ pub type StuckKeys {
     if @has(key) { @hold(key).closed_at is not none }
   }
 
+  claim if @limit is none { not @is_any_held }
+  claim @is_any_held or every key: Key { @hold(key) == no_hold() }
+
 pub fn StuckKeys.new(rows: Size, limit: Interval?) -> StuckKeys {
   timers = List.filled(if limit is none { 0 } else { rows }, HoldTimer.new())
   StuckKeys { limit, keys: List.filled(rows, u64(0)), timers }
@@ -37,11 +40,36 @@ pub fn StuckKeys.new(rows: Size, limit: Interval?) -> StuckKeys {
 pub fn StuckKeys.has(self, key: Key) -> Bool { includes(@keys, key) }
 
 pub spec fn StuckKeys.hold(self, key: Key) -> Hold {
-  if key.row < @timers.size {
-    @timers[key.row].hold(key.column)
-  } else {
-    Hold { closed_at: none, opened_at: none }
-  }
+  if key.row < @timers.size { @timers[key.row].hold(key.column) } else { no_hold() }
+}
+
+spec fn no_hold() -> Hold { Hold { closed_at: none, opened_at: none } }
+
+pub spec fn is_closed_key(seen: Snapshot, key: Key) -> Bool {
+  seen.layout.has(key) and seen.reads_closed(key)
+}
+
+// What a scan does with one key. It becomes stuck just when it reads closed, is down or held back,
+// and neither its hold nor the last press began within the stuck time. It stays stuck until its
+// hold ends.
+pub spec fn StuckKeys.follows(
+  self,
+  before: StuckKeys,
+  seen: Snapshot,
+  down: [u64],
+  scan: Span,
+  debounce: Duration,
+  key: Key,
+) -> Bool {
+  limit = @limit else return not @has(key)
+  is_closed = is_closed_key(seen, key)
+  is_overdue = is_closed
+    and (includes(down, key) or not seen.is_certain(key))
+    and @hold(key).closed_at is some(since)
+    and scan.start - since >= limit
+    and scan.start - @pressed_at >= limit
+  is_followed(before.hold(key), is_closed, scan, debounce, @hold(key))
+    and @has(key) == (is_overdue or (before.has(key) and @hold(key).closed_at is not none))
 }
 
 // Follows a scan whose presses and releases have been queued, and queues a release for each key
@@ -56,6 +84,26 @@ pub fn StuckKeys.update(
   debounce: Duration,
 ) -> Bool {
   require @keys.size == seen.readings.size, reports.down.size == @keys.size
+  claim @limit == old @limit and @keys.size == old @keys.size and reports.down == old reports.down
+  claim every key: Key { @follows(old self, seen, reports.down, scan, debounce, key) }
+  claim every key: Key {
+    reports.is_due(key)
+      == ((old reports).is_due(key)
+        or (includes(reports.down, key) and @has(key) and not (old self).has(key)))
+  }
+
+  claim if @limit is not none {
+    @pressed_at == if (old reports).has_press() { scan.start } else { old @pressed_at }
+  }
+
+  claim if @limit is not none and @alone_since is some(since) {
+    (since == scan.start or (since == old @alone_since and not is_different))
+      and @is_any_held
+      and @keys.any(keys => keys != 0)
+      and every key: Key { @has(key) == is_closed_key(seen, key) }
+  }
+
+  claim never allocates
 
   // Inlined, this would slow the scans of those who have no stuck time.
   hint.no_inline()
@@ -67,6 +115,23 @@ pub fn StuckKeys.update(
 
   var waiting: u64 = 0, any_held: u64 = 0
   for row in 0..@keys.size {
+    invariant every later in row..@keys.size {
+      @timers[later] == (old @timers)[later]
+        and @keys[later] == (old @keys)[later]
+        and reports.due[later] == (old reports.due)[later]
+    }
+
+    invariant any_held != 0 or every done in 0..row { @keys[done] == 0 }
+    invariant every key: Key {
+      if key.row < row {
+        @follows(old self, seen, reports.down, scan, debounce, key)
+          and reports.is_due(key)
+            == ((old reports).is_due(key)
+              or (includes(reports.down, key) and @has(key) and not (old self).has(key)))
+          and (any_held != 0 or @hold(key) == no_hold())
+      }
+    }
+
     closed = seen.readings[row] & seen.layout.switches[row]
     @timers[row].follow(closed, scan, debounce)
     held = @timers[row].held
@@ -78,6 +143,7 @@ pub fn StuckKeys.update(
       @keys[row] |= overdue
     }
 
+    prove held != 0 or @keys[row] == 0
     waiting |= held & ~(closed & @keys[row])
     any_held |= held
   }
@@ -91,6 +157,10 @@ pub fn StuckKeys.update(
 // Whether there are stuck keys, and the last scan read them all closed, and no others.
 fn are_alone(stuck: [u64], seen: Snapshot) -> Bool {
   require stuck.size == seen.readings.size
+  claim if result {
+    stuck.any(keys => keys != 0)
+      and every key: Key { includes(stuck, key) == is_closed_key(seen, key) }
+  }
 
   if not seen.is_any_closed { return false }
   for row, keys in stuck {
