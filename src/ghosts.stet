@@ -39,6 +39,7 @@ fn certain_keys(switches: [u64], readings: [u64], row: Line) -> u64 {
 
   var linked = Groups.new()
   for other in 0..switches.size {
+    // The groups join every two columns that an earlier row links, or a ghost could be missed.
     invariant linked.count <= other and has_links(linked, switches, readings, row, other)
 
     // The groups join no more than that, or a key would be held back for nothing.
@@ -68,7 +69,6 @@ fn certain_keys(switches: [u64], readings: [u64], row: Line) -> u64 {
   } by {
     detours.path_leads_to_its_end(switches, readings, Key { row, column: a }, Route { hops: [] })
     prove detours.leads_to(switches, readings, Key { row, column: a }, b)
-    unfold detours.leads_to(switches, readings, Key { row, column: a }, b)
   }
 
   certain

@@ -90,7 +90,6 @@ fn Snapshot.open_rows(self) -> u64 {
 
   var rows = @layout.used_rows
   for row, reading in @readings {
-    invariant (rows & ~@layout.used_rows) == 0
     invariant every at in 0..@readings.size {
       masks.has(rows, at)
         == (masks.has(@layout.used_rows, at) and (at >= row or @readings[at] == 0))
