@@ -1,5 +1,5 @@
 // Times the scanner's own work, on pins that cost next to nothing.
-import keymatrix { Grid, Layout, Scanner, Timing }
+import keymatrix { Grid, Interval, Layout, Scanner, Timing }
 
 // Shows each of its frames in turn, for `scans_per_frame` scans. A frame is each row's reading.
 type Playback {
@@ -39,8 +39,16 @@ Playback is Grid {
   fn disarm(self) {}
 }
 
-fn measure(name: Str, switches: [u64], frames: List<List<u64>>, scans_per_frame: Int, scans: Int) {
-  var scanner = Scanner.new(Layout.from_masks(switches), Timing { sleep_after: none }), events = 0
+fn measure(
+  name: Str,
+  switches: [u64],
+  frames: List<List<u64>>,
+  scans_per_frame: Int,
+  scans: Int,
+  stuck_after: Interval? = none,
+) {
+  timing = Timing { sleep_after: none, stuck_after }
+  var scanner = Scanner.new(Layout.from_masks(switches), timing), events = 0
   start = Clock.monotonic()
   with Grid = Playback { frames, scans_per_frame } {
     while Grid.now() < scans * 1ms {
@@ -69,6 +77,14 @@ fn main() {
     1,
     1_000_000,
   )
+  measure(
+    "8 x 16, typing, with a stuck time",
+    keyboard,
+    [open, two_keys, rectangle],
+    30,
+    10_000_000,
+    2s,
+  )
 
   // The longest loop zigzags through every row and column.
   none_closed = List.filled(64, u64(0))
@@ -88,5 +104,13 @@ fn main() {
     [none_closed, all_closed],
     1,
     20_000,
+  )
+  measure(
+    "64 x 64, every key is timed, half of the time",
+    all_closed,
+    [none_closed, all_closed],
+    100,
+    20_000,
+    99ms,
   )
 }

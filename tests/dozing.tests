@@ -168,3 +168,18 @@ test "a caller that waits and scans separately gets the same events for the same
 
   expect events == [] and parts.grid.reads == polled.grid.reads and parts.scanner.is_dozing()
 }
+
+test "on the largest grid, a stroke arrives in the last corner while all the other rows are stuck" {
+  var board = Keyboard.new("{"x".repeat(64)}\n".repeat(64), Timing { stuck_after: 20ms })
+  for line in 0..63 {
+    for held in [key(line, 0), key(0, line)] { board.grid.set_contact(held, true, 0s) }
+  }
+
+  expect board.events_until(150ms) == [] and board.scanner.is_dozing()
+  for line in 0..63 { expect board.scanner.is_stuck(key(line, 62 - line)) }
+  expect next_scan(edit board).1 == 64
+  corner = key(63, 63)
+  board.grid.hold(corner, 200ms, 233ms)
+  expect board.events_until(400ms) == [:press(corner), :release(corner)]
+  expect board.scanner.is_dozing()
+}
