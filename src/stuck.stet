@@ -1,5 +1,4 @@
 // Gives up on keys that have been closed for too long, and frees them once they're let go.
-import hint
 import ./debounce { Span }
 import ./holds { Hold, HoldTimer, is_followed }
 import ./layout { Key, includes }
@@ -105,8 +104,6 @@ pub fn StuckKeys.update(
 
   claim never allocates
 
-  // Inlined, this would slow the scans of those who have no stuck time.
-  hint.no_inline()
   limit = @limit else return false
 
   // A press in this very scan counts, or Shift could be released just ahead of its letter.
