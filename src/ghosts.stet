@@ -69,6 +69,9 @@ fn certain_keys(switches: [u64], readings: [u64], row: Line) -> u64 {
   } by {
     detours.path_leads_to_its_end(switches, readings, Key { row, column: a }, Route { hops: [] })
     prove detours.leads_to(switches, readings, Key { row, column: a }, b)
+
+    // The path from a to b is the detour. Without this, finding that takes a long search.
+    unfold detours.leads_to(switches, readings, Key { row, column: a }, b)
   }
 
   certain
