@@ -370,6 +370,14 @@ pub inline fn Scanner.scan(edit self) uses Grid {
     }
   }
 
+  // So if it queues nothing, every change is still inside its debounce time.
+  claim @reporter.has_due or every key: Key {
+    if has_changed(@seen, @reporter.down, @stuck.keys, key)
+        and timer(old @debouncers, key) is some(since) {
+      timer(@debouncers, key) == since and @scanned_at - since < @timing.debounce
+    }
+  }
+
   // Keys become stuck and are freed by the rule, and each press starts the stuck time again.
   claim if not old @reporter.has_due {
     last Grid.now returned end and every key: Key {
