@@ -1,13 +1,15 @@
 # Notes
 
 ## Open questions
-None.
+- Should turning off a key that's down release it at once? The ticket doesn't say, and rule 3 forbids
+  it. So it stays down, with no repeats, until it's let go or becomes stuck, and its release comes
+  even though it's off. A program that can't wait for that has `release_all`.
 
 ## Rules that must always hold
 1. I never get a key that I didn't press, with stuck keys or without: a key that other closed
    switches could explain is never newly reported as pressed, however long the loop is. The owner
    has accepted README.md's limit for switches that move within a scan, here and in rule 6.
-2. A key that I hold, and that nothing else could explain, is reported, unless it's stuck.
+2. A key that I hold, and that nothing else could explain, is reported, unless it's stuck or off.
 3. Every press gets exactly one release. Apart from `release_all`, and from becoming stuck, a key
    isn't released while it reads closed.
 4. One stroke is one press, however the contact bounces within the debounce time.
@@ -15,8 +17,11 @@ None.
    sleeps until an interrupt when every switch is open, and no key is down or stuck.
 6. A key repeats only while it's certain that I'm still holding it.
 7. A stuck key types nothing more until I've let it go, and then it works again.
-8. A stuck key never makes the keyboard deaf: a long enough stroke of any key that nothing else could
-   explain arrives, even in the stuck key's row or column, and even while the scanner dozes.
+8. A stuck key never makes the keyboard deaf: a long enough stroke of any key that's on, and that
+   nothing else could explain, arrives, even in the stuck key's row or column, and even while the
+   scanner dozes.
+9. A key that I've turned off types nothing: it's never pressed, and never repeats.
+10. Once I turn it on again, it works as it did before.
 
 ## Other rules
 - A key has to read the same in at least two scans, even with a debounce time of 0. The time runs
@@ -33,13 +38,13 @@ None.
 - If the repeating key is in doubt for even one scan, its repeat delay starts again.
 - Repeats that a slow caller misses are dropped, and don't come in a burst.
 - After `release_all`, presses that weren't taken are dropped. If scanning goes on, a key that's
-  still held is debounced and pressed anew, unless it's stuck.
+  still held is debounced and pressed anew, unless it's stuck or off.
 - `sleep_after` runs from the first scan that finds every switch open, so a new scanner always scans
   before it sleeps.
 - After a wake that finds no key, the scanner goes straight back to sleep.
-- A key that's down or held back becomes stuck in the first scan that reads it closed, once it has
-  read closed for `stuck_after` and no key has been pressed for that long. An opening too short to
-  count as a release doesn't restart its time, and one that's long enough frees it, with no event.
+- A key that's down, held back or off becomes stuck in the first scan that reads it closed, once it
+  has read closed for `stuck_after` and no key has been pressed for that long. An opening too short
+  to count as a release doesn't restart its time, and one that's long enough frees it, with no event.
 - A key's time runs from the end of the first scan that reads it closed. A press counts from the
   start of the scan that finds it, so a press in the very scan where Shift would become stuck keeps
   Shift down.
@@ -51,5 +56,12 @@ None.
 - With a stuck time, it doesn't sleep or doze until each key that it has seen closed is stuck or has
   read open for the debounce time. That only shows if `sleep_after` is no longer than `debounce`.
 - `release_all` doesn't end a doze, and leaves the times toward being stuck or freed as they are.
+- A key that's off still conducts. If it completes a loop, the other keys on the loop are held back
+  and don't repeat, by rules 1 and 6. It also wakes the scanner, and keeps it awake, by rule 5.
+- A press that's dropped by turning its key off doesn't count for the stuck time.
+- Turning a key off or on doesn't free it if it's stuck, or restart its time toward being stuck,
+  freed or released.
+- A key that's still down when it's turned on isn't pressed again. If it's still the latest key to
+  be pressed, its repeat delay starts again, from the last scan.
 - Rows with no keys are never driven, and columns with no keys are ignored.
 - A map is refused if it has no keys, or if its rows differ in length.
