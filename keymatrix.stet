@@ -78,6 +78,9 @@ pub type Scanner {
   debouncers: List<Debouncer>,
   stuck: StuckKeys,
 
+  // For each row, the columns whose keys are turned off.
+  off: List<u64>,
+
   // Whether any key is being debounced, is on its way to being stuck, or is stuck.
   is_settling: Bool = false,
   reporter: Reporter,
@@ -98,6 +101,7 @@ pub type Scanner {
 }
   claim @debouncers.size == @seen.readings.size and @reporter.down.size == @seen.readings.size
   claim @stuck.keys.size == @seen.readings.size and @stuck.limit == @timing.stuck_after
+  claim @off.size == @seen.readings.size
   claim if @repeater.key is some(key) { layout.includes(@reporter.down, key) }
 
   // Only a certain key is ever waiting to be pressed.
@@ -185,6 +189,7 @@ pub fn Scanner.new(layout: Layout, timing: Timing = Timing {}) -> Scanner {
     seen: Snapshot.new(layout),
     debouncers: List.filled(rows, Debouncer.new()),
     stuck: StuckKeys.new(rows, timing.stuck_after),
+    off: List.filled(rows, u64(0)),
     reporter: Reporter.new(rows),
     repeater: Repeater.new(timing.repeat),
   }
@@ -423,7 +428,7 @@ pub inline fn Scanner.scan(edit self) uses Grid {
   if is_different or @is_settling {
     span = Span { start, end: Grid.now() }
     @is_settling =
-      settle(@seen, @stuck.keys, edit @debouncers, edit @reporter, span, @timing.debounce)
+      settle(@seen, @stuck.keys, @off, edit @debouncers, edit @reporter, span, @timing.debounce)
     if @stuck.limit is not none {
       is_timing = @stuck.update(@seen, is_different, edit @reporter, span, @timing.debounce)
 
@@ -472,14 +477,18 @@ pub inline fn Scanner.next_event(edit self) -> Event? {
   claim if not old @reporter.has_due { @reporter == old @reporter }
   claim never allocates
 
-  event = @reporter.next() else return :repeat(try @repeater.next(@scanned_at))
+  event = @reporter.next() else {
+    key = try @repeater.next(@scanned_at)
+    return if @is_off(key) { none } else { :repeat(key) }
+  }
+
   if event is :press(key) { @repeater.start(key, @scanned_at) }
   if event is :release(key) { @repeater.stop(key) }
   event
 }
 
 // Queues a release for every key that's down. Call it before you stop, and take the events. If you
-// scan again, a key that's still held is pressed anew, unless it's stuck.
+// scan again, a key that's still held is pressed anew, unless it's stuck or off.
 pub fn Scanner.release_all(edit self) {
   claim @reporter.down == old @reporter.down and @reporter.due == @reporter.down
   claim every key: Key { timer(@debouncers, key) is none }
@@ -492,17 +501,42 @@ pub fn Scanner.release_all(edit self) {
   @is_releasing_all = proof_only(true)
 }
 
+// Keeps a key from being pressed or repeated, and drops its press if that hasn't been taken. A key
+// that's down stays down, and is released as usual. It does nothing for a place that has no key.
+pub fn Scanner.turn_off(edit self, key: Key) {
+  if not @seen.layout.has(key) { return }
+  @off[key.row] |= masks.only(key.column)
+  if @is_down(key) { return }
+  @debouncers[key.row].stop(key.column)
+  @reporter.drop(key)
+}
+
+// Lets a key that's off type again. If it's held, it's debounced from the next scan and pressed,
+// unless it's down or stuck.
+pub fn Scanner.turn_on(edit self, key: Key) {
+  if not @is_off(key) { return }
+  @off[key.row] &= ~masks.only(key.column)
+
+  // The next scan has to look at a held key, even if no reading changes.
+  if @seen.is_certain(key) { @is_settling = true }
+  if @repeater.key == key { @repeater.start(key, @scanned_at) }
+}
+
+// Whether this key has been turned off, and not on again.
+pub fn Scanner.is_off(self, key: Key) -> Bool { layout.includes(@off, key) }
+
 // Whether you've been given this key's press, and not yet its release.
 pub fn Scanner.is_down(self, key: Key) -> Bool { layout.includes(@reporter.down, key) }
 
 // Whether this key read closed in the last scan, but isn't being pressed because it could be a
-// ghost. A stuck key isn't held back.
+// ghost. A key that's stuck or off isn't held back.
 pub fn Scanner.is_held_back(self, key: Key) -> Bool {
   @seen.layout.has(key)
     and @seen.reads_closed(key)
     and not @seen.is_certain(key)
     and not @is_down(key)
     and not @stuck.has(key)
+    and not @is_off(key)
 }
 
 // Whether the scanner has given up on this key until it's let go. For a key that was down, that's
@@ -544,13 +578,14 @@ fn sleep(map: Layout) fails NoAnswer {
 fn settle(
   seen: Snapshot,
   stuck_keys: [u64],
+  off: [u64],
   edit debouncers: [Debouncer],
   edit reports: Reporter,
   scan: Span,
   delay: Duration,
 ) -> Bool {
   require debouncers.size == seen.readings.size, reports.down.size == debouncers.size
-  require stuck_keys.size == debouncers.size
+  require stuck_keys.size == debouncers.size, off.size == debouncers.size
   proved require not reports.has_due
   claim reports.down == old reports.down
   claim every key: Key {
@@ -591,7 +626,8 @@ fn settle(
     // What's debounced is being certain, and not just reading closed. Otherwise a ghost would get
     // through in any one scan that missed its loop.
     down = reports.down[row]
-    changed = (seen.certain[row] & ~down & ~stuck_keys[row]) | (down & ~seen.readings[row])
+    changed =
+      (seen.certain[row] & ~(down | stuck_keys[row] | off[row])) | (down & ~seen.readings[row])
     if (changed | debouncers[row].waiting) == 0 { continue }
     reports.queue(row, debouncers[row].settle(changed, scan, delay))
     waiting |= debouncers[row].waiting

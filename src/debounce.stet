@@ -74,3 +74,5 @@ pub fn Debouncer.settle(edit self, changed: u64, scan: Span, delay: Duration) ->
   @waiting = changed & ~settled
   settled
 }
+
+pub fn Debouncer.stop(edit self, column: Line) { @waiting &= ~masks.only(column) }

@@ -58,6 +58,14 @@ pub fn Reporter.queue(edit self, row: Line, keys: u64) {
   if keys != 0 { @has_due = true }
 }
 
+// Takes this key's event out of the queue, if it has one there.
+pub fn Reporter.drop(edit self, key: Key) {
+  require key.row < @due.size
+
+  @due[key.row] &= ~masks.only(key.column)
+  @has_due = @due.any(keys => keys != 0)
+}
+
 // Whether a press is waiting to be taken.
 pub fn Reporter.has_press(self) -> Bool {
   claim result == any key: Key { @will_press(key) }
@@ -117,6 +125,5 @@ fn Reporter.flip(edit self, key: Key) {
   require key.row < @down.size
 
   @down[key.row] ^= masks.only(key.column)
-  @due[key.row] &= ~masks.only(key.column)
-  @has_due = @due.any(keys => keys != 0)
+  @drop(key)
 }

@@ -39,10 +39,24 @@ pub fn Keyboard.listen_until(edit self, end: Duration) -> List<Heard> {
   heard
 }
 
+// The events, each with the millisecond in which it came.
+pub fn Keyboard.timeline_until(edit self, end: Duration) -> List<(Int, Event)> {
+  @listen_until(end).map(heard => (heard.at.ms(), heard.event))
+}
+
 // The presses and releases, each with the millisecond in which it came.
 pub fn Keyboard.strokes_until(edit self, end: Duration) -> List<(Int, Event)> {
   strokes = @listen_until(end).filter(heard => heard.event is not :repeat(_))
   strokes.map(heard => (heard.at.ms(), heard.event))
+}
+
+// Scans until just before `at`, and then once more, and leaves that last scan's events waiting.
+pub fn Keyboard.leave_waiting(edit self, at: Duration) {
+  _ = @listen_until(at - 1ms)
+  with Grid = edit @grid {
+    @scanner.wait()
+    @scanner.scan()
+  }
 }
 
 pub fn Keyboard.events_until(edit self, end: Duration) -> List<Event> {
