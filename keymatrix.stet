@@ -430,7 +430,7 @@ pub inline fn Scanner.scan(edit self) uses Grid {
     @is_settling =
       settle(@seen, @stuck.keys, @off, edit @debouncers, edit @reporter, span, @timing.debounce)
     if @stuck.limit is not none {
-      is_timing = @stuck.update(@seen, is_different, edit @reporter, span, @timing.debounce)
+      is_timing = @stuck.update(@seen, is_different, @off, edit @reporter, span, @timing.debounce)
 
       // Whatever the sleep time is, a change is always followed by a scan at the full rate.
       is_busy = is_different or is_timing or @is_settling or @reporter.has_due

@@ -78,11 +78,12 @@ pub fn StuckKeys.update(
   edit self,
   seen: Snapshot,
   is_different: Bool,
+  off: [u64],
   edit reports: Reporter,
   scan: Span,
   debounce: Duration,
 ) -> Bool {
-  require @keys.size == seen.readings.size, reports.down.size == @keys.size
+  require @keys.size == seen.readings.size, reports.down.size == @keys.size, off.size == @keys.size
   claim @limit == old @limit and @keys.size == old @keys.size and reports.down == old reports.down
   claim every key: Key { @follows(old self, seen, reports.down, scan, debounce, key) }
   claim every key: Key {
@@ -134,8 +135,9 @@ pub fn StuckKeys.update(
     held = @timers[row].held
     @keys[row] &= held
     if not is_typing {
-      down_or_held_back = closed & (reports.down[row] | ~seen.certain[row]) & ~@keys[row]
-      overdue = @timers[row].held_for(down_or_held_back, limit, scan.start)
+      // The other closed keys are on their way to being pressed.
+      candidates = closed & (reports.down[row] | ~seen.certain[row] | off[row]) & ~@keys[row]
+      overdue = @timers[row].held_for(candidates, limit, scan.start)
       reports.queue(row, overdue & reports.down[row])
       @keys[row] |= overdue
     }

@@ -147,3 +147,39 @@ test "a key that's off still makes ghosts, and the other keys on its loop are in
   expect board.scanner.is_held_back(ghost) and not board.scanner.is_held_back(system)
   expect board.timeline_until(1110ms) == repeats(arrow, 1099, 1)
 }
+
+const with_stuck_time = Timing { stuck_after: 2s }
+
+test "striking a key that's off isn't a press for the stuck time" {
+  var board = game_mode(with_stuck_time)
+  board.grid.hold(arrow, 10ms, 3000ms)
+  board.grid.hold(system, 1500ms, 1550ms)
+  expect board.timeline_until(4s)
+    == [(16, :press(arrow))] + repeats(arrow, 516, 46) + [(2016, :release(arrow))]
+}
+
+test "a key that's off and stays closed becomes stuck, so the scanner dozes" {
+  var board = game_mode(with_stuck_time)
+  board.grid.set_contact(system, true, 10ms)
+  expect board.events_until(1900ms) == [] and not board.scanner.is_stuck(system)
+  expect board.events_until(2200ms) == []
+  expect board.scanner.is_off(system) and board.scanner.is_stuck(system)
+  expect board.scanner.is_dozing()
+}
+
+test "a stuck key that's turned on types nothing until it has been let go" {
+  var board = game_mode(with_stuck_time)
+  board.grid.hold(system, 10ms, 4s)
+  board.grid.hold(system, 5s, 5100ms)
+  expect board.events_until(3s) == []
+  board.scanner.turn_on(system)
+  expect board.scanner.is_stuck(system) and board.scanner.is_dozing()
+  expect board.timeline_until(6s) == [(5006, :press(system)), (5106, :release(system))]
+}
+
+test "a jammed key that's turned off while it's down is released as it becomes stuck" {
+  var board = Keyboard.jammed()
+  expect board.events_until(100ms) == [:press(arrow)]
+  board.scanner.turn_off(arrow)
+  expect board.timeline_until(3s) == [(2016, :release(arrow))] and board.scanner.is_dozing()
+}
