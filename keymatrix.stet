@@ -90,6 +90,10 @@ pub type Scanner {
   scanned_at: Duration = 0s,
   next_scan: Duration = 0s,
 
+  // When the scan began that found the last press to be taken, or to be dropped by `release_all`.
+  // The stuck time goes back to this if `turn_off` drops all of a later scan's presses.
+  typed_at: Duration = 0s,
+
   // If the last scan found every switch open, when the first in that run of scans began.
   quiet_since: Duration? = none,
 
@@ -482,7 +486,11 @@ pub inline fn Scanner.next_event(edit self) -> Event? {
     return if @is_off(key) { none } else { :repeat(key) }
   }
 
-  if event is :press(key) { @repeater.start(key, @scanned_at) }
+  if event is :press(key) {
+    @repeater.start(key, @scanned_at)
+    @typed_at = @scanned_at
+  }
+
   if event is :release(key) { @repeater.stop(key) }
   event
 }
@@ -495,6 +503,7 @@ pub fn Scanner.release_all(edit self) {
   claim identical(@seen, old @seen) and @next_scan == old @next_scan
   claim identical(@stuck, old @stuck) and @dozes == old @dozes
 
+  if @reporter.has_press() { @typed_at = @scanned_at }
   @reporter.release_all()
   @debouncers.fill(Debouncer.new())
   @is_settling = true
@@ -509,6 +518,7 @@ pub fn Scanner.turn_off(edit self, key: Key) {
   if @is_down(key) { return }
   @debouncers[key.row].stop(key.column)
   @reporter.drop(key)
+  if not @reporter.has_press() { @stuck.forget_presses_after(@typed_at) }
 }
 
 // Lets a key that's off type again. If it's held, it's debounced from the next scan and pressed,

@@ -153,6 +153,9 @@ pub fn StuckKeys.update(
   waiting != 0
 }
 
+// Makes the stuck time run from an earlier press, since those that followed it have been dropped.
+pub fn StuckKeys.forget_presses_after(edit self, pressed_at: Duration) { @pressed_at = pressed_at }
+
 // Whether there are stuck keys, and the last scan read them all closed, and no others.
 fn are_alone(stuck: [u64], seen: Snapshot) -> Bool {
   require stuck.size == seen.readings.size

@@ -183,3 +183,26 @@ test "a jammed key that's turned off while it's down is released as it becomes s
   board.scanner.turn_off(arrow)
   expect board.timeline_until(3s) == [(2016, :release(arrow))] and board.scanner.is_dozing()
 }
+
+test "a press that's dropped isn't a press for the stuck time, but another in its scan still is" {
+  var board = Keyboard.jammed()
+  board.grid.hold(system, 1500ms, 1550ms)
+  letter = key(2, 2)
+  (has_letter, is_letter_taken) = each((false, false), (true, false), (true, true))
+  if has_letter { board.grid.hold(letter, 1500ms, 1550ms) }
+  board.leave_waiting(1506ms)
+  if is_letter_taken { expect board.scanner.next_event() == :press(letter) }
+  board.scanner.turn_off(system)
+  expect board.strokes_until(4s).last() == (if has_letter { 3506 } else { 2016 }, :release(arrow))
+}
+
+test "turning a key off doesn't undo a press that release_all dropped, for the stuck time" {
+  var board = Keyboard.full(with_stuck_time)
+  for held in [key(0, 0), key(0, 1), key(1, 0)] { board.grid.set_contact(held, true, 10ms) }
+  board.grid.hold(system, 1500ms, 1550ms)
+  board.leave_waiting(1506ms)
+  board.scanner.release_all()
+  board.scanner.turn_off(system)
+  expect board.events_until(3505ms) == [] and board.scanner.is_held_back(arrow)
+  expect board.events_until(3506ms) == [] and board.scanner.is_stuck(arrow)
+}
