@@ -481,11 +481,7 @@ pub inline fn Scanner.next_event(edit self) -> Event? {
   claim if not old @reporter.has_due { @reporter == old @reporter }
   claim never allocates
 
-  event = @reporter.next() else {
-    key = try @repeater.next(@scanned_at)
-    return if @is_off(key) { none } else { :repeat(key) }
-  }
-
+  event = @reporter.next() else return :repeat(try @repeater.next(@scanned_at))
   if event is :press(key) {
     @repeater.start(key, @scanned_at)
     @typed_at = @scanned_at
@@ -515,6 +511,7 @@ pub fn Scanner.release_all(edit self) {
 pub fn Scanner.turn_off(edit self, key: Key) {
   if not @seen.layout.has(key) { return }
   @off[key.row] |= masks.only(key.column)
+  @repeater.suspend(key)
   if @is_down(key) { return }
   @debouncers[key.row].stop(key.column)
   @reporter.drop(key)
@@ -529,7 +526,7 @@ pub fn Scanner.turn_on(edit self, key: Key) {
 
   // The next scan has to look at a held key, even if no reading changes.
   if @seen.is_certain(key) { @is_settling = true }
-  if @repeater.key == key { @repeater.start(key, @scanned_at) }
+  @repeater.resume(key, @scanned_at)
 }
 
 // Whether this key has been turned off, and not on again.
@@ -633,11 +630,14 @@ fn settle(
 
     invariant waiting != 0 or every done in 0..row { debouncers[done].waiting == 0 }
 
+    // Most rows read just as the caller has been told.
+    down = reports.down[row]
+    if ((seen.readings[row] ^ down) | debouncers[row].waiting) == 0 { continue }
+
     // What's debounced is being certain, and not just reading closed. Otherwise a ghost would get
     // through in any one scan that missed its loop.
-    down = reports.down[row]
-    changed =
-      (seen.certain[row] & ~(down | stuck_keys[row] | off[row])) | (down & ~seen.readings[row])
+    closing = seen.certain[row] & ~down & ~stuck_keys[row] & ~off[row]
+    changed = closing | (down & ~seen.readings[row])
     if (changed | debouncers[row].waiting) == 0 { continue }
     reports.queue(row, debouncers[row].settle(changed, scan, delay))
     waiting |= debouncers[row].waiting

@@ -84,8 +84,8 @@ pub fn HoldTimer.held_for(self, keys: u64, time: Duration, now: Duration) -> u64
     }
 
     column = masks.first(left)
-    left = masks.without_first(left)
     if now - @since[column] >= time { found |= masks.only(column) }
+    left = masks.without_first(left)
   }
 
   found

@@ -134,7 +134,7 @@ pub fn StuckKeys.update(
     @timers[row].follow(closed, scan, debounce)
     held = @timers[row].held
     @keys[row] &= held
-    if not is_typing {
+    if not is_typing and closed != 0 {
       // The other closed keys are on their way to being pressed.
       candidates = closed & (reports.down[row] | ~seen.certain[row] | off[row]) & ~@keys[row]
       overdue = @timers[row].held_for(candidates, limit, scan.start)
