@@ -1,5 +1,5 @@
-// A slow, plain model of stuck keys and dozing, from the ticket's words. It keeps a record for each
-// key, and no masks. The contacts only move between scans.
+// A slow, plain model of stuck keys, dozing and keys that are off, from the tickets' words. It
+// keeps a record for each key, and no masks. The contacts only move between scans.
 import random
 import ../keymatrix { Event, Grid, Key, Timing }
 import ./circuit
@@ -10,6 +10,7 @@ type KeyState {
   is_down: Bool = false,
   is_in_doubt: Bool = false,
   is_stuck: Bool = false,
+  is_off: Bool = false,
 
   // When each of these was first seen, in the run of scans that shows it.
   closed_since: Duration? = none,
@@ -17,7 +18,7 @@ type KeyState {
   certain_since: Duration? = none,
 }
 
-fn KeyState.is_held_back(self) -> Bool { @is_in_doubt and not (@is_down or @is_stuck) }
+fn KeyState.is_held_back(self) -> Bool { @is_in_doubt and not (@is_down or @is_stuck or @is_off) }
 
 type Model {
   timing: Timing,
@@ -49,7 +50,7 @@ fn Model.scan(edit self, closed: [Key], start: Duration, end: Duration) -> List<
 
     is_certain = circuit.is_certain(switches, closed, state.key)
     state.is_in_doubt = read_closed.has(state.key) and not is_certain
-    if state.is_down or state.is_stuck or not is_certain {
+    if state.is_down or state.is_stuck or state.is_off or not is_certain {
       state.certain_since = none
     } else if has_run(state.certain_since, @timing.debounce, start) {
       presses.push(:press(state.key))
@@ -62,7 +63,7 @@ fn Model.scan(edit self, closed: [Key], start: Duration, end: Duration) -> List<
   if presses.size > 0 { @pressed_at = start }
   is_typing = @pressed_at is not none and not has_run(@pressed_at, @timing.stuck_after, start)
   for edit state in @keys {
-    if (state.is_down or state.is_held_back())
+    if (state.is_down or state.is_held_back() or state.is_off)
         and read_closed.has(state.key)
         and has_run(state.closed_since, @timing.stuck_after, start)
         and not is_typing {
@@ -93,6 +94,11 @@ fn Model.release_all(edit self) -> List<Event> {
   releases
 }
 
+fn Model.set_off(edit self, place: Key, is_off: Bool) {
+  edit state = @keys.first_where(one => one.key == place) else return
+  if state.is_off != is_off { (state.is_off, state.certain_since) = (is_off, none) }
+}
+
 fn take_events(edit board: Keyboard) -> List<Event> {
   var events = List<Event>()
   while board.scanner.next_event() is some(event) { events.push(event) }
@@ -112,6 +118,7 @@ test "the scanner agrees with a plain model, with any timing, stalls and release
   switches = [key(0, 0), key(0, 1), key(0, 2), key(1, 0), key(1, 1), key(3, 1), key(3, 2)]
   var board = Keyboard.new("xxx \n xx. \n ... \n .xx", timing)
   var model = Model { timing, keys: switches.map(switch => KeyState { key: switch }) }
+  turns_keys_off = each(false, true)
   for _ in 0..60 {
     for _ in 0..rng.below(3) {
       moved = switches[rng.below(switches.size)]
@@ -135,6 +142,14 @@ test "the scanner agrees with a plain model, with any timing, stalls and release
         expect take_events(edit board) == model.release_all()
       }
 
+      // Some of these places have no key.
+      while turns_keys_off and rng.below(4) == 0 {
+        (place, is_off) = (key(rng.below(5), rng.below(4)), rng.below(2) == 0)
+        if is_off { board.scanner.turn_off(place) } else { board.scanner.turn_on(place) }
+        model.set_off(place, is_off)
+        expect board.scanner.is_off(place) == (is_off and switches.has(place))
+      }
+
       expect board.scanner.is_dozing() == model.is_dozing
       if was_dozing and model.is_dozing {
         expect board.grid.reads - reads <= Set.of(model.read_closed.map(one => one.row)).size + 1
@@ -143,6 +158,7 @@ test "the scanner agrees with a plain model, with any timing, stalls and release
       for state in model.keys {
         expect board.scanner.is_down(state.key) == state.is_down
         expect board.scanner.is_stuck(state.key) == state.is_stuck
+        expect board.scanner.is_off(state.key) == state.is_off
         if state.is_stuck { expect not board.scanner.is_idle() }
         expect board.scanner.is_held_back(state.key) == state.is_held_back()
       }

@@ -206,3 +206,18 @@ test "turning a key off doesn't undo a press that release_all dropped, for the s
   expect board.events_until(3505ms) == [] and board.scanner.is_held_back(arrow)
   expect board.events_until(3506ms) == [] and board.scanner.is_stuck(arrow)
 }
+
+test "on the largest grid, every key can be turned off, and the last corner on again" {
+  var board = Keyboard.new("{"x".repeat(64)}\n".repeat(64), Timing { stuck_after: 20ms })
+  for row in 0..64 {
+    for column in 0..64 { board.scanner.turn_off(key(row, column)) }
+  }
+
+  corner = key(63, 63)
+  for line in 0..63 { board.grid.set_contact(key(line, line), true, 0s) }
+  board.grid.hold(corner, 0ms, 10ms)
+  board.grid.hold(corner, 200ms, 233ms)
+  expect board.events_until(150ms) == [] and board.scanner.is_dozing()
+  board.scanner.turn_on(corner)
+  expect board.events_until(400ms) == [:press(corner), :release(corner)]
+}

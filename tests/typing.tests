@@ -1,6 +1,6 @@
 // Random typing on random grids, judged by what the fingers really did.
 import random
-import ../keymatrix { Event, Interval, Key, Repeat, Timing }
+import ../keymatrix { Event, Grid, Interval, Key, Repeat, Timing }
 import ./circuit
 import ./runs { Heard, Keyboard, key }
 
@@ -82,6 +82,61 @@ test "every event is of a real stroke, and each stroke is pressed and released o
   }
 
   expect down.is_empty() and session.board.scanner.is_idle()
+}
+
+test "keys that go off and on at any moment type nothing while off, and work afterward" (
+  seed: u64,
+) {
+  var session = random_session(seed, stuck_after: each(none, some(40ms)))
+  var rng = random.new(~seed), off = Set<Key>(), down = Set<Key>(), pressed_strokes = Set<Int>()
+  end = typing_time + 300ms
+  while session.board.grid.time < end {
+    // A key is often turned off between a scan and the taking of its events.
+    if session.board.scanner.next_event() is some(event) {
+      match event {
+        :press(pressed) => {
+          stroke = session.stroke_at(pressed, session.board.grid.time) else panic("a phantom")
+          expect not (off.has(pressed) or down.has(pressed) or pressed_strokes.has(stroke))
+          down.add(pressed)
+          pressed_strokes.add(stroke)
+        }
+        :repeat(held) => {
+          expect down.has(held) and not off.has(held)
+          expect session.stroke_at(held, session.board.grid.time) is not none
+        }
+        :release(released) => {
+          expect down.has(released)
+          _ = down.swap_remove(released)
+        }
+      }
+    } else {
+      session.board.grid.set_alarm(end)
+      with Grid = edit session.board.grid {
+        session.board.scanner.wait()
+        session.board.scanner.scan()
+      }
+    }
+
+    if rng.below(3) == 0 {
+      turned = session.switches[rng.below(session.switches.size)]
+      if rng.below(3) == 0 {
+        session.board.scanner.turn_off(turned)
+        off.add(turned)
+      } else {
+        session.board.scanner.turn_on(turned)
+        _ = off.swap_remove(turned)
+      }
+    }
+  }
+
+  expect down.is_empty()
+  for switch in session.switches {
+    session.board.scanner.turn_on(switch)
+    from = session.board.grid.time
+    session.board.grid.hold(switch, from, from + 30ms)
+    expect session.board.events_until(from + 50ms)
+      == [:press(switch), :repeat(switch), :release(switch)]
+  }
 }
 
 fn Stroke.moves_between(self, from: Duration, until: Duration) -> Bool {
