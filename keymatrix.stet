@@ -108,6 +108,30 @@ pub type Scanner {
   claim @off.size == @seen.readings.size
   claim if @repeater.key is some(key) { layout.includes(@reporter.down, key) }
 
+  claim if @repeater.suspended is some(key) { layout.includes(@reporter.down, key) }
+
+  // A key that's off has no press or repeat coming, and is only timed toward a release.
+  claim if @repeater.key is some(key) { not layout.includes(@off, key) }
+  claim every key: Key {
+    if layout.includes(@off, key) {
+      @seen.layout.has(key)
+        and (layout.includes(@reporter.down, key)
+          or (not @reporter.is_due(key) and timer(@debouncers, key) is none))
+    }
+  }
+
+  // A key whose event is queued isn't being timed.
+  claim every key: Key {
+    if @reporter.is_due(key) { timer(@debouncers, key) is none }
+  }
+
+  // Only a key that's off has its repeats suspended.
+  claim if @repeater.suspended is some(key) { layout.includes(@off, key) }
+
+  // The stuck time runs from the last press that wasn't dropped by turning its key off.
+  claim @stuck.limit is none
+    or @stuck.pressed_at == if @reporter.has_press() { @scanned_at } else { @typed_at }
+
   // Only a certain key is ever waiting to be pressed.
   claim every key: Key {
     if @reporter.will_press(key) { @seen.is_certain(key) }
@@ -156,19 +180,20 @@ pub type Scanner {
   // No change is overlooked. Unless some key is being timed, every change has been queued.
   claim @is_settling or every key: Key {
     timer(@debouncers, key) is none
-      and if has_changed(@seen, @reporter.down, @stuck.keys, key) { @reporter.is_due(key) }
+      and if has_changed(@seen, @reporter.down, @stuck.keys, @off, key) { @reporter.is_due(key) }
   }
 
   // A key that's in doubt isn't due to repeat.
   claim if @repeater.key is some(key) { @seen.is_certain(key) or @repeater.starts_at(@scanned_at) }
 
   claim every pub method { @timing == old @timing and @seen.layout == old @seen.layout }
+  claim every pub method except [turn_off, turn_on] { @off == old @off }
 
 // Whether the last scan disagrees with what the caller has been told: a key that's up is certain
-// and isn't stuck, or one that's down reads open.
-spec fn has_changed(seen: Snapshot, down: [u64], stuck_keys: [u64], key: Key) -> Bool {
+// and isn't stuck or off, or one that's down reads open.
+spec fn has_changed(seen: Snapshot, down: [u64], stuck_keys: [u64], off: [u64], key: Key) -> Bool {
   if layout.includes(down, key) { return not seen.reads_closed(key) }
-  seen.is_certain(key) and not layout.includes(stuck_keys, key)
+  seen.is_certain(key) and not (layout.includes(stuck_keys, key) or layout.includes(off, key))
 }
 
 spec fn timer(debouncers: [Debouncer], key: Key) -> Duration? {
@@ -185,6 +210,7 @@ pub fn Scanner.new(layout: Layout, timing: Timing = Timing {}) -> Scanner {
     not (result.is_down(key) or result.is_stuck(key)) and timer(result.debouncers, key) is none
   }
 
+  claim every key: Key { not result.is_off(key) }
   claim result.timing == timing and result.seen.layout == layout
 
   rows = layout.switches.size
@@ -216,6 +242,9 @@ pub fn Scanner.poll(edit self) -> Event? fails NoAnswer uses Grid {
     not (old self).is_stuck(key)
   }
 
+  // Nor does a key that's off.
+  claim if succeeds and result is some(:press(key) | :repeat(key)) { not @is_off(key) }
+
   // It only reaches the grid by a wait and then one scan, so their claims cover all that it does.
   claim never uses Grid except [Scanner.wait, Scanner.scan]
   claim before Scanner.scan(_) { Scanner.wait returned _ and Scanner.scan never called }
@@ -241,7 +270,7 @@ pub fn Scanner.poll(edit self) -> Event? fails NoAnswer uses Grid {
   claim if old @reporter.has_due { succeeds and result is some(:press(_) | :release(_)) }
   claim if succeeds and result is none {
     Grid.read called and every key: Key {
-      if has_changed(@seen, @reporter.down, @stuck.keys, key) {
+      if has_changed(@seen, @reporter.down, @stuck.keys, @off, key) {
         match timer(old @debouncers, key) {
           some(since) => timer(@debouncers, key) == since and @scanned_at - since < @timing.debounce
           none => timer(@debouncers, key) is not none
@@ -262,7 +291,7 @@ pub fn Scanner.poll(edit self) -> Event? fails NoAnswer uses Grid {
       or (last Grid.now returned end and every key: Key {
         is_debounced(
           timer(old @debouncers, key),
-          has_changed(@seen, old @reporter.down, @stuck.keys, key),
+          has_changed(@seen, old @reporter.down, @stuck.keys, @off, key),
           Span { start: @scanned_at, end },
           @timing.debounce,
           is_kept(@reporter, result, key) and not @stuck.has(key),
@@ -280,6 +309,7 @@ pub fn Scanner.poll(edit self) -> Event? fails NoAnswer uses Grid {
           old @stuck,
           @seen,
           old @reporter.down,
+          @off,
           Span { start: @scanned_at, end },
           @timing.debounce,
           key,
@@ -370,7 +400,7 @@ pub inline fn Scanner.scan(edit self) uses Grid {
     last Grid.now returned end and every key: Key {
       is_debounced(
         timer(old @debouncers, key),
-        has_changed(@seen, @reporter.down, @stuck.keys, key),
+        has_changed(@seen, @reporter.down, @stuck.keys, @off, key),
         Span { start: @scanned_at, end },
         @timing.debounce,
         @reporter.is_due(key) and not @stuck.has(key),
@@ -381,7 +411,7 @@ pub inline fn Scanner.scan(edit self) uses Grid {
 
   // So if it queues nothing, every change is still inside its debounce time.
   claim @reporter.has_due or every key: Key {
-    if has_changed(@seen, @reporter.down, @stuck.keys, key)
+    if has_changed(@seen, @reporter.down, @stuck.keys, @off, key)
         and timer(old @debouncers, key) is some(since) {
       timer(@debouncers, key) == since and @scanned_at - since < @timing.debounce
     }
@@ -394,6 +424,7 @@ pub inline fn Scanner.scan(edit self) uses Grid {
         old @stuck,
         @seen,
         @reporter.down,
+        @off,
         Span { start: @scanned_at, end },
         @timing.debounce,
         key,
@@ -467,7 +498,11 @@ pub inline fn Scanner.next_event(edit self) -> Event? {
     not (old self).is_stuck(key)
   }
 
+  // A key that's off types nothing.
+  claim if result is some(:press(key) | :repeat(key)) { not @is_off(key) }
+
   claim identical(@stuck, old @stuck) and @dozes == old @dozes
+  claim @typed_at == if result is some(:press(_)) { @scanned_at } else { old @typed_at }
   claim if old @reporter.has_due { result is some(:press(_) | :release(_)) }
 
   // Nothing that's queued is lost, and no timer is disturbed.
@@ -509,10 +544,31 @@ pub fn Scanner.release_all(edit self) {
 // Keeps a key from being pressed or repeated, and drops its press if that hasn't been taken. A key
 // that's down stays down, and is released as usual. It does nothing for a place that has no key.
 pub fn Scanner.turn_off(edit self, key: Key) {
-  if not @seen.layout.has(key) { return }
+  claim every other: Key {
+    @is_off(other) == ((old self).is_off(other) or (other == key and @seen.layout.has(key)))
+  }
+
+  claim if (old self).is_off(key) or not @seen.layout.has(key) { identical(self, old self) }
+
+  // All that's lost is this key's way to a press: no release, and nothing of another key's.
+  claim every other: Key {
+    if other != key or @is_down(key) {
+      @reporter.is_due(other) == (old @reporter).is_due(other)
+        and timer(@debouncers, other) == timer(old @debouncers, other)
+    }
+  }
+
+  claim if old @repeater.key != key { @repeater == old @repeater }
+  claim @reporter.down == old @reporter.down and identical(@seen, old @seen)
+  claim @stuck.keys == old @stuck.keys
+    and every other: Key { @stuck.hold(other) == (old @stuck).hold(other) }
+  claim @next_scan == old @next_scan and @dozes == old @dozes and @typed_at == old @typed_at
+
+  if @is_off(key) or not @seen.layout.has(key) { return }
+  is_down = @is_down(key)
   @off[key.row] |= masks.only(key.column)
   @repeater.suspend(key)
-  if @is_down(key) { return }
+  if is_down { return }
   @debouncers[key.row].stop(key.column)
   @reporter.drop(key)
   if not @reporter.has_press() { @stuck.forget_presses_after(@typed_at) }
@@ -521,6 +577,26 @@ pub fn Scanner.turn_off(edit self, key: Key) {
 // Lets a key that's off type again. If it's held, it's debounced from the next scan and pressed,
 // unless it's down or stuck.
 pub fn Scanner.turn_on(edit self, key: Key) {
+  claim every other: Key {
+    @is_off(other) == ((old self).is_off(other) and other != key)
+  }
+
+  claim if not (old self).is_off(key) { identical(self, old self) }
+
+  // Nothing from while it was off counts toward a press.
+  claim if (old self).is_off(key) and not @is_down(key) {
+    not @reporter.is_due(key) and timer(@debouncers, key) is none
+  }
+
+  claim @reporter == old @reporter and @debouncers == old @debouncers
+  claim identical(@seen, old @seen) and identical(@stuck, old @stuck)
+  claim @next_scan == old @next_scan and @dozes == old @dozes
+  claim if old @repeater.suspended == key {
+    @repeater.key == key and @repeater.starts_at(@scanned_at)
+  } else {
+    @repeater == old @repeater
+  }
+
   if not @is_off(key) { return }
   @off[key.row] &= ~masks.only(key.column)
 
@@ -538,6 +614,8 @@ pub fn Scanner.is_down(self, key: Key) -> Bool { layout.includes(@reporter.down,
 // Whether this key read closed in the last scan, but isn't being pressed because it could be a
 // ghost. A key that's stuck or off isn't held back.
 pub fn Scanner.is_held_back(self, key: Key) -> Bool {
+  claim if @is_off(key) { not result }
+
   @seen.layout.has(key)
     and @seen.reads_closed(key)
     and not @seen.is_certain(key)
@@ -598,7 +676,7 @@ fn settle(
   claim every key: Key {
     is_debounced(
       timer(old debouncers, key),
-      has_changed(seen, reports.down, stuck_keys, key),
+      has_changed(seen, reports.down, stuck_keys, off, key),
       scan,
       delay,
       reports.is_due(key),
@@ -619,7 +697,7 @@ fn settle(
       if key.row < row {
         is_debounced(
           timer(old debouncers, key),
-          has_changed(seen, reports.down, stuck_keys, key),
+          has_changed(seen, reports.down, stuck_keys, off, key),
           scan,
           delay,
           reports.is_due(key),

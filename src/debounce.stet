@@ -75,4 +75,10 @@ pub fn Debouncer.settle(edit self, changed: u64, scan: Span, delay: Duration) ->
   settled
 }
 
-pub fn Debouncer.stop(edit self, column: Line) { @waiting &= ~masks.only(column) }
+pub fn Debouncer.stop(edit self, column: Line) {
+  claim every other: Line {
+    @timer(other) == if other == column { none } else { (old self).timer(other) }
+  }
+
+  @waiting &= ~masks.only(column)
+}

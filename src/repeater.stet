@@ -18,7 +18,8 @@ pub type Repeater {
   since: Duration = 0s,
   pause: Interval = 1us,
 }
-  claim if @key is not none { @rate is not none }
+  claim if @key is not none or @suspended is not none { @rate is not none }
+  claim @key is none or @suspended is none
 
 // Whether the key's delay began at this time, so that it can't repeat yet.
 pub spec fn Repeater.starts_at(self, now: Duration) -> Bool { @since == now }
@@ -39,6 +40,8 @@ pub fn Repeater.stop(edit self, key: Key) {
 
 // Stops this key's repeats until they're resumed.
 pub fn Repeater.suspend(edit self, key: Key) {
+  claim if old @key != key { self == old self }
+
   if @key == key { (@key, @suspended) = (none, key) }
 }
 

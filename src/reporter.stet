@@ -61,6 +61,9 @@ pub fn Reporter.queue(edit self, row: Line, keys: u64) {
 // Takes this key's event out of the queue, if it has one there.
 pub fn Reporter.drop(edit self, key: Key) {
   require key.row < @due.size
+  claim every other: Key {
+    @is_due(other) == ((old self).is_due(other) and other != key)
+  }
 
   @due[key.row] &= ~masks.only(key.column)
   @has_due = @due.any(keys => keys != 0)

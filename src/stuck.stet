@@ -48,14 +48,15 @@ pub spec fn is_closed_key(seen: Snapshot, key: Key) -> Bool {
   seen.layout.has(key) and seen.reads_closed(key)
 }
 
-// What a scan does with one key. It becomes stuck just when it reads closed, is down or held back,
-// and neither its hold nor the last press began within the stuck time. It stays stuck until its
-// hold ends.
+// What a scan does with one key. It becomes stuck just when it reads closed, is down, held back
+// or off, and neither its hold nor the last press began within the stuck time. It stays stuck until
+// its hold ends.
 pub spec fn StuckKeys.follows(
   self,
   before: StuckKeys,
   seen: Snapshot,
   down: [u64],
+  off: [u64],
   scan: Span,
   debounce: Duration,
   key: Key,
@@ -63,7 +64,7 @@ pub spec fn StuckKeys.follows(
   limit = @limit else return not @has(key)
   is_closed = is_closed_key(seen, key)
   is_overdue = is_closed
-    and (includes(down, key) or not seen.is_certain(key))
+    and (includes(down, key) or not seen.is_certain(key) or includes(off, key))
     and @hold(key).closed_at is some(since)
     and scan.start - since >= limit
     and scan.start - @pressed_at >= limit
@@ -85,7 +86,10 @@ pub fn StuckKeys.update(
 ) -> Bool {
   require @keys.size == seen.readings.size, reports.down.size == @keys.size, off.size == @keys.size
   claim @limit == old @limit and @keys.size == old @keys.size and reports.down == old reports.down
-  claim every key: Key { @follows(old self, seen, reports.down, scan, debounce, key) }
+  claim every key: Key {
+    @follows(old self, seen, reports.down, off, scan, debounce, key)
+  }
+
   claim every key: Key {
     reports.is_due(key)
       == ((old reports).is_due(key)
@@ -122,7 +126,7 @@ pub fn StuckKeys.update(
     invariant any_held != 0 or every done in 0..row { @keys[done] == 0 }
     invariant every key: Key {
       if key.row < row {
-        @follows(old self, seen, reports.down, scan, debounce, key)
+        @follows(old self, seen, reports.down, off, scan, debounce, key)
           and reports.is_due(key)
             == ((old reports).is_due(key)
               or (includes(reports.down, key) and @has(key) and not (old self).has(key)))
