@@ -3,7 +3,7 @@ A scanner for a keyboard whose switches are wired in rows and columns, with no d
 grid, three held keys can make a fourth look pressed. Given a map of where the switches are, this
 package works out which presses are certain, and holds back the rest until they are. It also waits
 out contact bounce, repeats a held key, and sleeps until an interrupt when the keys are idle. If you
-ask, it gives up on stuck keys, and dozes while they're there.
+ask, it gives up on stuck keys, and dozes while they're there. You can also turn single keys off.
 
 Add it with `stet add PATH/TO/THIS/FOLDER local/keymatrix`. It needs no grants.
 
@@ -49,6 +49,8 @@ repeat.
 | `wait()`, `scan()`, `next_event()` | The parts of `poll`, for a program that keeps its own schedule. |
 | `release_all()` | Queues a release for each key that's down. Call it before you stop, and drain `next_event()`. |
 | `is_down(key)`, `is_held_back(key)`, `is_stuck(key)` | Say what the scanner knows of a key. At most one is true. |
+| `turn_off(key)`, `turn_on(key)` | Turn one key off, or on again, at any moment. Every key starts on. |
+| `is_off(key)` | Says whether a key is off. A place with no key never is. |
 | `is_idle()`, `is_dozing()` | Say whether the next wait will sleep until an interrupt, or the scans have slowed down. |
 
 | `Timing` field | Default | |
@@ -62,9 +64,9 @@ repeat.
 
 ## Stuck keys
 A jammed key, or a book on the keyboard, would type for ever and keep the scanner awake. With
-`Timing { stuck_after: 2s }`, a key that's down or held back becomes *stuck* once it has read closed
-for 2 s, and no key has been pressed for 2 s. So Shift stays down while you type, but a key that you
-really do hold alone for that long is given up on too.
+`Timing { stuck_after: 2s }`, a key that's down, held back or off becomes *stuck* once it has read
+closed for 2 s, and no key has been pressed for 2 s. So Shift stays down while you type, but a key
+that you really do hold alone for that long is given up on too.
 
 If the key was down, you get its release, and `is_stuck` is true by then. It gives no other event
 until it has read open for the debounce time, and its next stroke is an ordinary one. It still
@@ -78,6 +80,21 @@ If you keep your own schedule, `wait` pauses until the next look, and `scan` tak
 **A short stroke can be missed while it dozes.** A clean one that nothing else could explain is sure
 to arrive if it lasts `doze_every`, `debounce` and three times `scan_every`, which is 33 ms by
 default. In the same way, a stuck key is only sure to be freed if it's let go for that long.
+
+## Turning a key off
+After `turn_off(key)`, as for a game mode, the key is never pressed, repeated or held back, even if
+its press was waiting to be taken. Striking it doesn't take the repeats from another key, or count as
+a press for the stuck time.
+
+- **A key that's down stays down.** It stops repeating, and you get its release when it's let go or
+  becomes stuck, so keep handling releases for keys that are off.
+- It still conducts. So it can complete a loop, which holds back the other keys on it and pauses
+  their repeats. It also wakes the scanner, and while it's held, the scanner can't sleep. With a
+  stuck time it becomes stuck, and the scanner dozes.
+
+After `turn_on(key)`, the usual rules apply from the next scan. A key that's held is debounced from
+then and pressed, unless it's still down or is stuck. Strokes that ended while it was off are never
+reported. Neither call changes anything if the key is that way already, or the place has no key.
 
 ## What a grid with no diodes can't tell
 - Every switch on a loop reads closed, whichever of them is open. So the real key that completes a
@@ -99,10 +116,15 @@ These hold whatever the pins and the clock return:
   detour around it through other switches, of any length (src/detours.stet defines one).
 - A key is only pressed or repeated while it's certain. Apart from `release_all`, it's only released
   when it read open in the latest scan, or has become stuck.
-- For a key that isn't stuck, a scan queues its press just when it has been certain in every scan for
-  the debounce time that you chose, and its release just when it has read open for that long. Other
-  keys' being stuck makes no difference to that. Only `release_all` drops a queued press or release,
-  and `poll` doesn't return none while one is waiting.
+- For a key that isn't stuck, a scan queues its press just when it has been on and certain in every
+  scan for the debounce time that you chose, and its release just when it has read open for that
+  long. Other keys' being stuck or off makes no difference to that. Only `release_all` drops a queued
+  press or release, apart from `turn_off`, which drops just its own key's press. `poll` doesn't
+  return none while one is waiting.
+- A key is off just from `turn_off` until `turn_on`, and a place with no key never is. While it's
+  off, it isn't pressed, repeated or held back, and no time counts toward its press. Neither call
+  changes which keys are down or stuck, or another key's debounce time, and neither changes anything
+  if the key is that way already.
 - A key becomes stuck in just the scan that "Stuck keys" describes, and never without a stuck time.
   If it was down, its release is queued. Once `is_stuck` is true of it, it gives no event, and it
   stays stuck just until it has read open for the debounce time.
@@ -136,13 +158,14 @@ calls to `Grid` assume that your provider doesn't call the port itself.
 - That ghosts are held back while contacts move or bounce in the middle of a scan, apart from the
   case above, and that a whole stroke is one press and one release. Random typing on random grids,
   at the default scan rate and debounce time, is compared with what the fingers did.
-- That repeats do come, for which key, and when.
+- That repeats do come, for which key, and when, including after a key is turned off and on.
+- That a press which `turn_off` drops doesn't count for the stuck time.
 - That the scanner does become idle, and when.
 - That it does doze, and when, how many reads a look takes, and that a bounce which only one read
-  sees ends a doze. Stuck keys and dozing are compared with a plain model.
+  sees ends a doze. Stuck keys, dozing and keys that are off are compared with a plain model.
 - That a stroke of the length given above arrives while it dozes.
 - That a key wakes the scanner, at whichever microsecond of going to sleep it's pressed.
-- What `is_held_back` says.
+- What `is_held_back` says of a key that's on.
 - The map's parser, and the simulated grid's script, bounce, clock and interrupt. The simulation
   checks its arguments at run time.
 
