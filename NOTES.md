@@ -1,9 +1,9 @@
 # Notes
 
 ## Open questions
-- Should turning off a key that's down release it at once? The ticket doesn't say, and rule 3 forbids
-  it. So it stays down, with no repeats, until it's let go or becomes stuck, and its release comes
-  even though it's off. A program that can't wait for that has `release_all`.
+- Should turning off a key that's down release it at once? The ticket doesn't say, and rule 3
+  forbids it. So it stays down, with no repeats, until it's let go or becomes stuck, and its release
+  comes even though it's off. A program that can't wait for that has `release_all`.
 
 ## Rules that must always hold
 1. I never get a key that I didn't press, with stuck keys or without: a key that other closed
@@ -44,7 +44,8 @@
 - After a wake that finds no key, the scanner goes straight back to sleep.
 - A key that's down, held back or off becomes stuck in the first scan that reads it closed, once it
   has read closed for `stuck_after` and no key has been pressed for that long. An opening too short
-  to count as a release doesn't restart its time, and one that's long enough frees it, with no event.
+  to count as a release doesn't restart its time, and one that's long enough frees it, with no
+  event.
 - A key's time runs from the end of the first scan that reads it closed. A press counts from the
   start of the scan that finds it, so a press in the very scan where Shift would become stuck keeps
   Shift down.

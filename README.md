@@ -83,8 +83,8 @@ default. In the same way, a stuck key is only sure to be freed if it's let go fo
 
 ## Turning a key off
 After `turn_off(key)`, as for a game mode, the key is never pressed, repeated or held back, even if
-its press was waiting to be taken. Striking it doesn't take the repeats from another key, or count as
-a press for the stuck time.
+its press was waiting to be taken. Striking it doesn't take the repeats from another key, or count
+as a press for the stuck time.
 
 - **A key that's down stays down.** It stops repeating, and you get its release when it's let go or
   becomes stuck, so keep handling releases for keys that are off.
@@ -118,9 +118,9 @@ These hold whatever the pins and the clock return:
   when it read open in the latest scan, or has become stuck.
 - For a key that isn't stuck, a scan queues its press just when it has been on and certain in every
   scan for the debounce time that you chose, and its release just when it has read open for that
-  long. Other keys' being stuck or off makes no difference to that. Only `release_all` drops a queued
-  press or release, apart from `turn_off`, which drops just its own key's press. `poll` doesn't
-  return none while one is waiting.
+  long. Other keys' being stuck or off makes no difference to that. Only `release_all` drops a
+  queued press or release, apart from `turn_off`, which drops just its own key's press. `poll`
+  doesn't return none while one is waiting.
 - A key is off just from `turn_off` until `turn_on`, and a place with no key never is. While it's
   off, it isn't pressed, repeated or held back, and no time counts toward its press. Neither call
   changes which keys are down or stuck, or another key's debounce time, and neither changes anything
@@ -134,8 +134,8 @@ These hold whatever the pins and the clock return:
 - The scanner only sleeps when no key is down or stuck and no press or release is waiting, and after
   it has driven every row that has a key, then armed every such column, and then read that none of
   them is active.
-- It only dozes with both a stuck time and a sleep time, while no key is down, and the keys that read
-  closed are just the stuck ones. It isn't dozing after a scan that changes any row's reading.
+- It only dozes with both a stuck time and a sleep time, while no key is down, and the keys that
+  read closed are just the stuck ones. It isn't dozing after a scan that changes any row's reading.
 - `wait` doesn't pause or sleep if a press or a release is waiting. Otherwise, unless the scanner is
   idle, it asks to pause until `scan_every` after the last scan began, or while it dozes,
   `doze_every` if that's longer. `poll` always waits before it scans, and `scan` never pauses or
