@@ -108,51 +108,54 @@ reported. Neither call changes anything if the key is that way already, or the p
   `scan_every` well below `debounce`, and don't stall between calls.
 
 ## What's proved
+A key is *certain* if it read closed in the latest scan, and that scan shows no way for current to
+get around it through other switches, however long the way is. It's proved that the scanner finds
+all such keys, and no others (src/detours.stet has the definition).
+
 These hold whatever the pins and the clock return:
-- Each row's reading is what `Grid.read` gave while just that row was driven, or is empty because it
-  gave nothing while that row was driven along with others. That goes for a dozing look too. Columns
-  with no keys are left out, and rows with none are never driven.
-- A key is *certain* just when it read closed in the latest scan, and that scan's readings show no
-  detour around it through other switches, of any length (src/detours.stet defines one).
-- A key is only pressed or repeated while it's certain. Apart from `release_all`, it's only released
-  when it read open in the latest scan, or has become stuck.
-- For a key that isn't stuck, a scan queues its press just when it has been on and certain in every
-  scan for the debounce time that you chose, and its release just when it has read open for that
-  long. Other keys' being stuck or off makes no difference to that. Only `release_all` drops a
-  queued press or release, apart from `turn_off`, which drops just its own key's press. `poll`
-  doesn't return none while one is waiting.
-- A key is off just from `turn_off` until `turn_on`, and a place with no key never is. While it's
-  off, it isn't pressed, repeated or held back, and no time counts toward its press. Neither call
-  changes which keys are down or stuck, or another key's debounce time, and neither changes anything
-  if the key is that way already.
-- A key becomes stuck in just the scan that "Stuck keys" describes, and never without a stuck time.
-  If it was down, its release is queued. Once `is_stuck` is true of it, it gives no event, and it
-  stays stuck just until it has read open for the debounce time.
-- Each key's presses and releases alternate, starting with a press, and only a key that's down
-  repeats. `release_all` queues a release for just the keys that are down, and stops every debounce
-  timer toward a press or a release. It leaves stuck keys, and a doze, as they are.
-- The scanner only sleeps when no key is down or stuck and no press or release is waiting, and after
-  it has driven every row that has a key, then armed every such column, and then read that none of
-  them is active.
-- It only dozes with both a stuck time and a sleep time, while no key is down, and the keys that
-  read closed are just the stuck ones. It isn't dozing after a scan that changes any row's reading.
-- `wait` doesn't pause or sleep if a press or a release is waiting. Otherwise, unless the scanner is
-  idle, it asks to pause until `scan_every` after the last scan began, or while it dozes,
-  `doze_every` if that's longer. `poll` always waits before it scans, and `scan` never pauses or
-  sleeps.
-- No index, shift or sum in the scanner goes out of range. Finding ghosts, debouncing, timing stuck
-  keys and taking an event don't allocate.
+- **Ghosts.** A key is only pressed or repeated while it's certain.
+- **Presses.** A scan queues a key's press when the key has been on and certain in every scan for
+  the debounce time, and no sooner. A stuck key gets none.
+- **Releases.** If a key is down, a scan queues its release when it has read open in every scan for
+  the debounce time, or becomes stuck. The only other way to a release is `release_all`.
+- **Order.** Each key's presses and releases alternate, starting with a press. Only a key that's
+  down repeats.
+- **Waiting events.** `poll` returns a waiting press or release at once, and none is lost, except
+  that `release_all` drops the waiting presses, and `turn_off` drops its own key's.
+- **`release_all`** queues a release for each key that's down, and for no other. Debouncing starts
+  again. Stuck keys stay stuck, and a doze goes on.
+- **Keys that are off.** A key is off from `turn_off` until `turn_on`, and at no other time. While
+  it's off, it isn't pressed, repeated or held back, and no time counts toward its press. Neither
+  call changes which keys are down or stuck, or restarts another key's debounce time. Making a call
+  twice, or for a place with no key, changes nothing.
+- **Stuck keys.** A key becomes stuck exactly when "Stuck keys" says, and never without a stuck
+  time. Once `is_stuck` is true of it, it gives no event. It's freed when it has read open for the
+  debounce time, and no sooner.
+- **Sleeping.** The scanner only sleeps when no key is down or stuck, and no press or release is
+  waiting. First it drives the rows, then arms the columns, and then checks that none is active.
+- **Dozing.** It only dozes if you've set both a stuck time and a sleep time, no key is down, and
+  the stuck keys read closed with no others. A scan that changes any row's reading ends the doze.
+- **Pace.** `poll` always waits before it scans, and `scan` never pauses or sleeps. `wait` returns
+  at once if a press or a release is waiting. Otherwise, unless the scanner is idle, it pauses until
+  `scan_every` after the last scan began. In a doze, it uses `doze_every` if that's longer.
+- **Readings.** A row's reading is what the pins gave while that row alone was driven. It can also
+  be empty because several rows were driven together and gave nothing. Rows with no keys are never
+  driven, and columns with none are ignored.
+- **Safety.** No index, shift or sum in the scanner goes out of range. Finding ghosts, debouncing,
+  timing stuck keys and taking an event don't allocate.
 
 These hold if no switch moves during the call, and the pins behave as a grid with no diodes does
 (src/wiring.stet defines that, and the simulated grid's reads are proved to match it):
-- After a `scan` that reads the grid, a switch that's really open isn't certain. One that's really
-  closed is, unless the other switches that read closed could make it read so.
-- A `poll` that scans only presses or repeats a key that's really held, and only releases one that
-  really isn't, or that has become stuck.
+- After a scan, a switch that's really open isn't certain. One that's really closed is, unless the
+  other switches that read closed could explain it. Those include keys that are stuck or off.
+- A `poll` that scans only presses or repeats a key that's really held. It only releases one that
+  really isn't held, or that has become stuck.
 
-Each proof is about one call, and the state that it leaves for the next. So a key only arrives if
-you keep calling, the clock moves on, and the grid's waits return. The proofs about the order of
-calls to `Grid` assume that your provider doesn't call the port itself.
+**These rules say what a scan does, and not that the next scan comes.** You have to keep calling,
+the clock has to move on, and the grid's waits have to return. Even then, it's only tested that
+`poll` goes on scanning while a key repeats. So it's proved that no press gets two releases, but
+not that each gets one. The rules about the pins also assume that your provider doesn't call `Grid`
+itself.
 
 ## What's only tested
 - That ghosts are held back while contacts move or bounce in the middle of a scan, apart from the
@@ -163,7 +166,8 @@ calls to `Grid` assume that your provider doesn't call the port itself.
 - That the scanner does become idle, and when.
 - That it does doze, and when, how many reads a look takes, and that a bounce which only one read
   sees ends a doze. Stuck keys, dozing and keys that are off are compared with a plain model.
-- That a stroke of the length given above arrives while it dozes.
+- That a stroke of the length given above arrives while it dozes. It may not if a scan takes longer
+  than `scan_every` (see REVIEWS.md).
 - That a key wakes the scanner, at whichever microsecond of going to sleep it's pressed.
 - What `is_held_back` says of a key that's on.
 - The map's parser, and the simulated grid's script, bounce, clock and interrupt. The simulation
