@@ -189,6 +189,14 @@ pub type Scanner {
   claim every pub method { @timing == old @timing and @seen.layout == old @seen.layout }
   claim every pub method except [turn_off, turn_on] { @off == old @off }
 
+  // No row is driven between looks. A call that leaves the scanner dozing ends with every row
+  // floating, unless it was dozing already and the call drove none.
+  claim every pub method {
+    if @dozes {
+      (last Grid.drive(rows) returned _ and rows == 0) or (old @dozes and Grid.drive never called)
+    }
+  }
+
 // Whether the last scan disagrees with what the caller has been told: a key that's up is certain
 // and isn't stuck or off, or one that's down reads open.
 spec fn has_changed(seen: Snapshot, down: [u64], stuck_keys: [u64], off: [u64], key: Key) -> Bool {
@@ -354,6 +362,9 @@ pub fn Scanner.wait(self) fails NoAnswer uses Grid {
 
   claim (Grid.pause_until called) == not (@is_idle() or @reporter.has_due)
   claim before Grid.pause_until(time) { time == @next_scan }
+
+  // In a doze, the rows stay floating.
+  claim if @is_dozing() { Grid.drive never called }
 
   // It only fails if a wait does.
   claim succeeds
