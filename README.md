@@ -75,7 +75,9 @@ conducts, so it can still make ghosts of other keys, which are held back as usua
 Once no key is down, and just the stuck keys have read closed for `sleep_after`, the scanner *dozes*.
 It looks at the grid once each `doze_every`, and any change that it finds brings back the full rate.
 On an 8 by 16 grid, one jammed key then costs about 305,000 reads an hour, in place of 28.8 million.
-If you keep your own schedule, `wait` pauses until the next look, and `scan` takes it.
+No row is driven between looks, so the jam draws no current then: each scan that leaves the scanner
+dozing ends with `Grid.drive(0)`. If you keep your own schedule, `wait` pauses until the next look,
+and `scan` takes it.
 
 **A short stroke can be missed while it dozes.** A clean one that nothing else could explain is sure
 to arrive if it lasts `doze_every`, `debounce` and three times `scan_every`, which is 33 ms by
@@ -135,6 +137,8 @@ These hold whatever the pins and the clock return:
   waiting. First it drives the rows, then arms the columns, and then checks that none is active.
 - **Dozing.** It only dozes if you've set both a stuck time and a sleep time, no key is down, and
   the stuck keys read closed with no others. A scan that changes any row's reading ends the doze.
+  Each scan that leaves it dozing, including the first, ends with no row driven, and no call drives
+  one until the next look.
 - **Pace.** `poll` always waits before it scans, and `scan` never pauses or sleeps. `wait` returns
   at once if a press or a release is waiting. Otherwise, unless the scanner is idle, it pauses until
   `scan_every` after the last scan began. In a doze, it uses `doze_every` if that's longer.

@@ -26,7 +26,7 @@ pub type Repeat = repeater.Repeat
 // The pins and the timer of a keyboard. In a mask, bit 0 is the first row or column, and a set bit
 // means "active", whichever voltage that is on the board.
 pub port Grid {
-  // Drives these rows and lets the others float. It returns once the columns have settled.
+  // Drives these rows, if any, and lets the others float. It returns once the columns have settled.
   drive(rows: u64)
 
   // Returns the columns that are connected to a driven row. Columns that have no key are ignored.
@@ -483,6 +483,9 @@ pub inline fn Scanner.scan(edit self) uses Grid {
       @dozes = not is_busy and has_lasted(@stuck.alone_since, @timing.sleep_after, start)
       if @dozes {
         @next_scan = start + max(@timing.doze_every, @timing.scan_every)
+
+        // A row that was left driven would draw current through its stuck keys.
+        Grid.drive(0)
       }
 
       if @stuck.is_any_held { @is_settling = true }

@@ -12,6 +12,13 @@ fn next_scan(edit board: Keyboard) -> (Duration, Int) {
   (waited, board.grid.reads - reads)
 }
 
+// Whether no column would read active, even with a switch closed in each of a full grid's rows.
+fn are_rows_floating(board: Keyboard, rows: Int) -> Bool {
+  var grid = copy board.grid
+  for row in 0..rows { grid.set_contact(key(row, 0), true, 0s) }
+  with Grid = edit grid { Grid.read() == 0 }
+}
+
 test "it dozes from the sleep time after a key became stuck, and is never idle" {
   var board = Keyboard.jammed()
   for tick in 0..=2116 {
@@ -35,12 +42,13 @@ test "a stroke of 33ms arrives wherever it starts between two looks, and the doz
 
   // There's a look at 3016ms, and the short steps cover each gap between its calls.
   offsets = List.filled_by(50, step => step * 500us) + List.filled_by(20, step => 16ms + step * 2us)
+  strokes = [(3s, key(0, 1)), (4s, key(1, 0)), (5s, key(7, 3)), (6s, key(1, 1))]
   for offset in offsets {
     var board = copy dozing
-    for (from, pressed) in [(3s, key(0, 1)), (4s, key(1, 0)), (5s, key(1, 1))] {
+    for (from, pressed) in strokes {
       board.grid.hold(pressed, from + offset, from + offset + 33ms)
       expect board.events_until(from + 200ms) == [:press(pressed), :release(pressed)]
-      expect board.scanner.is_dozing()
+      expect board.scanner.is_dozing() and are_rows_floating(board, 8)
     }
   }
 }
@@ -70,15 +78,15 @@ test "it looks once each doze interval, or each scan interval if that's longer" 
   var board = Keyboard.jammed(Timing { scan_every, doze_every, stuck_after: 50ms })
   _ = board.events_until(300ms)
 
-  // The two drives and two reads of the look before take 20us.
-  for _ in 0..3 { expect next_scan(edit board) == (pause - 20us, 2) }
+  // The three drives and two reads of the look before take 25us.
+  for _ in 0..3 { expect next_scan(edit board) == (pause - 25us, 2) }
 }
 
-test "a look reads each row that has a stuck key, and the other rows together" {
+test "a look reads each row that has a stuck key, and the others together, and then drives none" {
   cases: List<(Text, List<Key>, List<Int>)> = [
-    ("xx \n .. \n xx \n xx", [key(2, 1)], [0b1001, 0b0100]),
-    ("xx \n xx \n xx \n xx", [key(0, 0), key(3, 1)], [0b0110, 0b0001, 0b1000]),
-    ("xx \n x.", [key(0, 0), key(0, 1), key(1, 0)], [0b01, 0b10]),
+    ("xx \n .. \n xx \n xx", [key(2, 1)], [0b1001, 0b0100, 0]),
+    ("xx \n xx \n xx \n xx", [key(0, 0), key(3, 1)], [0b0110, 0b0001, 0b1000, 0]),
+    ("xx \n x.", [key(0, 0), key(0, 1), key(1, 0)], [0b01, 0b10, 0]),
   ]
 
   (drawing, closed, drives) = cases[each(0..cases.size)]
@@ -154,7 +162,7 @@ test "release_all doesn't end a doze" {
   _ = board.events_until(3s)
   board.scanner.release_all()
   expect board.scanner.is_dozing()
-  for _ in 0..2 { expect next_scan(edit board) == (24980us, 2) }
+  for _ in 0..2 { expect next_scan(edit board) == (24975us, 2) }
 }
 
 test "a caller that waits and scans separately gets the same events for the same reads" {
@@ -181,5 +189,5 @@ test "on the largest grid, a stroke arrives in the last corner while all the oth
   corner = key(63, 63)
   board.grid.hold(corner, 200ms, 233ms)
   expect board.events_until(400ms) == [:press(corner), :release(corner)]
-  expect board.scanner.is_dozing()
+  expect board.scanner.is_dozing() and are_rows_floating(board, 64)
 }
