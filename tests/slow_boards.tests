@@ -1,7 +1,9 @@
 // The stroke that README.md promises in a doze, on boards with slow pins or a late timer.
+import random
 import ../keymatrix { Event, Grid, Layout, Scanner, Timing }
 import ../simulated { SimulatedGrid }
-import ./runs { Keyboard, key }
+import ./circuit
+import ./runs { key }
 
 const jam = key(0, 0)
 const letter = key(7, 3)
@@ -12,15 +14,36 @@ fn promised(timing: Timing) -> Duration {
   timing.doze_every + timing.debounce + timing.scan_every * 3
 }
 
-// Ends each pause of the grid around it at the next multiple of `tick`.
-type Lag { tick: Duration = 1us }
+// Slows down the grid around it. Each read may be retried, as on a busy bus. Each pause ends at the
+// next multiple of `tick`, or as much as `jitter` after that.
+type Lag {
+  retries: Int = 0,
+  tick: Duration = 1us,
+  jitter: Duration = 0s,
+  rng: random.Rng = random.new(0),
+}
+
+// The extremes are what loses a stroke, so they're drawn most often.
+fn Lag.up_to(edit self, most: Int) -> Int {
+  match @rng.below(4) {
+    0 => 0
+    1 => @rng.below(most + 1)
+    else => most
+  }
+}
 
 Lag is Grid {
-  fn pause_until(self, time: Duration) -> Grid.pause_until {
-    Grid.pause_until(time.micros().round_up(@tick.micros()) * 1us)
+  fn read(edit self) -> u64 {
+    for _ in 0..@up_to(@retries) { _ = Grid.read() }
+    Grid.read()
   }
 
-  forward drive, read, now, arm, wait_for_interrupt, disarm
+  fn pause_until(edit self, time: Duration) -> Grid.pause_until {
+    due = max(time, Grid.now()).micros()
+    Grid.pause_until((due.round_up(@tick.micros()) + @up_to(@jitter.micros())) * 1us)
+  }
+
+  forward drive, now, arm, wait_for_interrupt, disarm
 }
 
 type SlowBoard { grid: SimulatedGrid, lag: Lag, scanner: Scanner }
@@ -36,6 +59,7 @@ fn SlowBoard.events_until(edit self, end: Duration) -> List<Event> {
     }
   }
 
+  while @scanner.next_event() is some(event) { events.push(event) }
   events
 }
 
@@ -79,5 +103,66 @@ test "letting go for the promised time frees a stuck key with slow pins or a coa
     board.grid.set_contact(jam, false, from)
     board.grid.set_contact(jam, true, from + length)
     expect board.events_until(from + length + 40ms) == [:press(jam)]
+  }
+}
+
+// Up to 0.1ms, 1ms, 10ms or 100ms, so that any part of the promise can outweigh the others.
+fn any_time(edit rng: random.Rng) -> Duration { rng.below(Int(10).pow(2 + rng.below(4))) * 1us }
+
+test "the promise holds with any timing, any stuck keys, and pins and a timer of any speed" (
+  seed: u64,
+) {
+  var rng = random.new(seed)
+  for _ in 0..10 { try_a_random_board(edit rng) }
+}
+
+fn try_a_random_board(edit rng: random.Rng) {
+  timing = Timing {
+    scan_every: any_time(edit rng),
+    debounce: any_time(edit rng),
+    repeat: none,
+    sleep_after: any_time(edit rng),
+    stuck_after: 1us + any_time(edit rng),
+    doze_every: 1us + any_time(edit rng),
+  }
+
+  (rows, call_time) = (1 + rng.below(4), 1us + any_time(edit rng) / 10)
+  lag = Lag {
+    retries: rng.below(3),
+    jitter: any_time(edit rng),
+    rng: random.new(u64(rng.below(9999))),
+  }
+
+  // At most, a scan drives and reads several rows together, and then each of them.
+  longest_scan = call_time * (2 + lag.retries) * (1 + rows)
+  length = promised(timing)
+  layout = Layout.from_masks(List.filled(rows, u64(0b111)))
+  var board = SlowBoard {
+    grid: SimulatedGrid.new(layout, call_time: call_time),
+    lag,
+    scanner: Scanner.new(layout, timing),
+  }
+
+  switches = List.filled_by(rows * 3, at => key(at / 3, at % 3))
+  surely_jammed = switches[rng.below(switches.size)]
+  jammed = switches.filter(one => one == surely_jammed or rng.below(5) == 0)
+  for one in jammed { board.grid.set_contact(one, true, 0s) }
+  for moved in switches {
+    while not board.scanner.is_dozing() { _ = board.events_until(board.grid.time + 1us) }
+
+    // The worst time to start is during a look, just after the key's row has been read.
+    with Grid = edit board.grid { board.scanner.wait() }
+    from = board.grid.time + rng.below(longest_scan.micros()) * 1us
+    until = from + length
+    board.grid.set_contact(moved, not jammed.has(moved), from)
+    board.grid.set_contact(moved, jammed.has(moved), until)
+    during = board.events_until(until)
+    is_stuck = board.scanner.is_stuck(moved)
+    afterward = board.events_until(until + length)
+    if jammed.has(moved) {
+      expect is_stuck == circuit.reads_closed(jammed.filter(one => one != moved), moved)
+    } else if circuit.is_certain(switches, jammed + [moved], moved) {
+      expect during + afterward == [:press(moved), :release(moved)]
+    }
   }
 }
