@@ -23,6 +23,7 @@
 9. A key that I've turned off types nothing: it's never pressed, and never repeats.
 10. Once I turn it on again, it works as it did before.
 11. While the keyboard dozes, no row is driven between looks.
+12. A stroke as long as README.md promises arrives in a doze, however slow my pins or my timer are.
 
 ## Other rules
 - A key has to read the same in at least two scans, even with a debounce time of 0. The time runs

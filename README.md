@@ -79,9 +79,21 @@ No row is driven between looks, so the jam draws no current then: each scan that
 dozing ends with `Grid.drive(0)`. If you keep your own schedule, `wait` pauses until the next look,
 and `scan` takes it.
 
-**A short stroke can be missed while it dozes.** A clean one that nothing else could explain is sure
-to arrive if it lasts `doze_every`, `debounce` and three times `scan_every`, which is 33 ms by
-default. In the same way, a stuck key is only sure to be freed if it's let go for that long.
+**A short stroke can be missed while it dozes.** How short depends on your pins and your timer. A
+*step* is `scan_every` or the longest time that a scan takes, whichever is longer, plus the most
+that a pause runs late. A clean stroke that nothing else could explain is sure to arrive if it lasts
+`doze_every` (or one step, if that's longer), plus `debounce`, plus three steps. Letting a stuck key
+go for that long is sure to free it, unless a loop of other switches keeps it reading closed.
+
+| Default timing, on a full 8 by 16 grid | Step | Sure to arrive |
+|-|-|-|
+| Fast pins and an exact timer | 1 ms | 33 ms |
+| Pins that take 200 µs for each drive and each read | 3.6 ms | 40.8 ms |
+| A timer that ends each pause on a 4 ms tick | 5 ms | 45 ms |
+| The same, with a 10 ms tick | 11 ms | 63 ms |
+
+The longest scan is a drive and a read for each row with keys, and one more of each. If your own
+work between calls delays a scan, count that as a pause running late.
 
 ## Turning a key off
 After `turn_off(key)`, as for a game mode, the key is never pressed, repeated or held back, even if
@@ -170,8 +182,8 @@ itself.
 - That the scanner does become idle, and when.
 - That it does doze, and when, how many reads a look takes, and that a bounce which only one read
   sees ends a doze. Stuck keys, dozing and keys that are off are compared with a plain model.
-- That a stroke of the length given above arrives while it dozes. It may not if a scan takes longer
-  than `scan_every` (see REVIEWS.md).
+- That a stroke of the length given above arrives while it dozes, and that letting go for that long
+  frees a stuck key. Both are tried with random timings, slow pins and late timers.
 - That a key wakes the scanner, at whichever microsecond of going to sleep it's pressed.
 - What `is_held_back` says of a key that's on.
 - The map's parser, and the simulated grid's script, bounce, clock and interrupt. The simulation

@@ -10,8 +10,16 @@ const letter = key(7, 3)
 const with_stuck_time = Timing { stuck_after: 2s }
 
 // How long README.md says that a stroke has to last.
-fn promised(timing: Timing) -> Duration {
-  timing.doze_every + timing.debounce + timing.scan_every * 3
+fn promised(timing: Timing, longest_scan: Duration, most_late: Duration) -> Duration {
+  step = max(timing.scan_every, longest_scan) + most_late
+  max(timing.doze_every, step) + timing.debounce + step * 3
+}
+
+test promised {
+  with_stuck_time, 90us, 0ms   => 33ms
+  with_stuck_time, 3600us, 0ms => 40800us
+  with_stuck_time, 90us, 4ms   => 45ms
+  with_stuck_time, 90us, 10ms  => 63ms
 }
 
 // Slows down the grid around it. Each read may be retried, as on a busy bus. Each pause ends at the
@@ -78,12 +86,16 @@ fn SlowBoard.jammed(call_time: Duration, tick: Duration) -> SlowBoard {
   board
 }
 
-// The time of each drive and read, and the timer's tick.
-const boards: List<(Duration, Duration)> = [(5us, 1us), (200us, 1us), (5us, 4ms), (5us, 10ms)]
+// The time of each drive and read, the timer's tick, and the promise in whole milliseconds.
+const boards: List<(Duration, Duration, Duration)> = [
+  (5us, 1us, 33ms),
+  (200us, 1us, 41ms),
+  (5us, 4ms, 45ms),
+  (5us, 10ms, 63ms),
+]
 
 test "a stroke of the promised length arrives with slow pins or a coarse timer" {
-  (call_time, tick) = boards[each(0..boards.size)]
-  length = promised(with_stuck_time)
+  (call_time, tick, length) = boards[each(0..boards.size)]
   dozing = SlowBoard.jammed(call_time, tick)
   for start in 0..1000 {
     var board = copy dozing
@@ -94,8 +106,7 @@ test "a stroke of the promised length arrives with slow pins or a coarse timer" 
 }
 
 test "letting go for the promised time frees a stuck key with slow pins or a coarse timer" {
-  (call_time, tick) = boards[each(0..boards.size)]
-  length = promised(with_stuck_time)
+  (call_time, tick, length) = boards[each(0..boards.size)]
   dozing = SlowBoard.jammed(call_time, tick)
   for start in 0..1000 {
     var board = copy dozing
@@ -135,7 +146,7 @@ fn try_a_random_board(edit rng: random.Rng) {
 
   // At most, a scan drives and reads several rows together, and then each of them.
   longest_scan = call_time * (2 + lag.retries) * (1 + rows)
-  length = promised(timing)
+  length = promised(timing, longest_scan, lag.jitter)
   layout = Layout.from_masks(List.filled(rows, u64(0b111)))
   var board = SlowBoard {
     grid: SimulatedGrid.new(layout, call_time: call_time),
