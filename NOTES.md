@@ -8,7 +8,8 @@
 ## Rules that must always hold
 1. I never get a key that I didn't press, with stuck keys or without: a key that other closed
    switches could explain is never newly reported as pressed, however long the loop is. The owner
-   has accepted README.md's limit for switches that move within a scan, here and in rule 6.
+   has accepted README.md's limit for switches that move within a scan, here and in rule 6. Both
+   rules also need a map with every real switch, and sound wiring.
 2. A key that I hold, and that nothing else could explain, is reported, unless it's stuck or off.
 3. Every press gets exactly one release. Apart from `release_all`, and from becoming stuck, a key
    isn't released while it reads closed.

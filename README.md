@@ -62,6 +62,15 @@ repeat.
 | `stuck_after` | `none` | More than zero. With `none`, no key is ever stuck. |
 | `doze_every` | 25 ms | More than zero. If `scan_every` is longer, that's used. |
 
+## Maps
+**The promise of no phantom presses needs a map with every real switch, and sound wiring.** A switch
+that's marked `.` still conducts, and the scanner can't allow for it. If a board with the map above
+really has a fourth switch, holding (0,0), (1,0) and (1,1) presses (0,1), since the pins read just
+as they would for a real (0,1). Faulty wiring makes phantoms too. A shorted column, for one, presses
+all its keys.
+
+So to disable a key, keep it in the map, and [turn it off](#turning-a-key-off).
+
 ## Stuck keys
 A jammed key, or a book on the keyboard, would type for ever and keep the scanner awake. With
 `Timing { stuck_after: 2s }`, a key that's down, held back or off becomes *stuck* once it has read
@@ -160,8 +169,9 @@ These hold whatever the pins and the clock return:
 - **Safety.** No index, shift or sum in the scanner goes out of range. Finding ghosts, debouncing,
   timing stuck keys and taking an event don't allocate.
 
-These hold if no switch moves during the call, and the pins behave as a grid with no diodes does
-(src/wiring.stet defines that, and the simulated grid's reads are proved to match it):
+These hold if the map has every real switch, no switch moves during the call, and the pins behave as
+a grid with no diodes does (src/wiring.stet defines that, and the simulated grid's reads are proved
+to match it):
 - After a scan, a switch that's really open isn't certain. One that's really closed is, unless the
   other switches that read closed could explain it. Those include keys that are stuck or off.
 - A `poll` that scans only presses or repeats a key that's really held. It only releases one that

@@ -48,6 +48,29 @@ test "an empty crossing is never a key, and holds nothing back" {
   expect not board.scanner.is_held_back(key(1, 1))
 }
 
+// A board with four real switches, on which all but (0, 1) are struck.
+fn with_three_corners_held() -> Keyboard {
+  var board = Keyboard.new("x x \n x x")
+  board.grid.hold(key(0, 0), 10ms, 200ms)
+  board.grid.hold(key(1, 0), 30ms, 200ms)
+  board.grid.hold(key(1, 1), 50ms, 200ms)
+  board
+}
+
+test "a real switch that the map leaves out makes a phantom press, as README.md warns" {
+  var board = with_three_corners_held()
+  board.scanner = Scanner.new(Layout.parse("x x \n x ."))
+  expect board.timeline_until(200ms)
+    == [(16, :press(key(0, 0))), (36, :press(key(1, 0))), (56, :press(key(0, 1)))]
+}
+
+test "the same switch makes no phantom if it's in the map, and turned off" {
+  var board = with_three_corners_held()
+  board.scanner.turn_off(key(1, 1))
+  expect board.timeline_until(200ms) == [(16, :press(key(0, 0))), (36, :press(key(1, 0)))]
+  expect board.timeline_until(1s) == [(206, :release(key(0, 0))), (206, :release(key(1, 0)))]
+}
+
 test "a scan takes one read while the keys are up, and otherwise one for each row with keys" {
   var board = Keyboard.new("xx \n .. \n xx \n xx")
   board.grid.hold(key(0, 0), 9500us, 1s)
