@@ -71,6 +71,24 @@ all its keys.
 
 So to disable a key, keep it in the map, and [turn it off](#turning-a-key-off).
 
+## Polling once a frame
+**The grid isn't read while presses or releases are waiting,** and `poll` returns just one. If you
+take one event a frame, a chord of six keys takes six frames to hand over, and a whole stroke can
+come and go unseen meanwhile. So take them all in each frame:
+
+```stet
+fn events_of_frame(edit scanner: Scanner) -> List<Event> {
+  var events = List<Event>()
+  if scanner.poll() is some(event) { events.push(event) }
+  while scanner.next_event() is some(event) { events.push(event) }
+  events
+}
+```
+
+`poll` still waits for the next scan or look, and sleeps when the keys are idle. If a frame mustn't
+wait, write `scanner.scan()` in place of the line with `poll`. Either way, the grid is only read
+once a frame, and a stroke has to show in at least two scans.
+
 ## Stuck keys
 A jammed key, or a book on the keyboard, would type for ever and keep the scanner awake. With
 `Timing { stuck_after: 2s }`, a key that's down, held back or off becomes *stuck* once it has read
