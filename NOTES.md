@@ -69,3 +69,5 @@
   be pressed, its repeat delay starts again, from the last scan.
 - Rows with no keys are never driven, and columns with no keys are ignored.
 - A map is refused if it has no keys, or if its rows differ in length.
+- A simulated contact follows its most recent change, chatter included, even if strokes overlap.
+  Changes that have the same time happen in the order that they were scripted.

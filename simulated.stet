@@ -54,8 +54,9 @@ pub fn SimulatedGrid.new(
   SimulatedGrid { layout, call_time, rng: random.new(seed), closed }
 }
 
-// Scripts one stroke. The contact chatters for `bounce` after it closes, and again after it opens.
-// If two strokes of one key overlap, chatter included, the key is open once the first has ended.
+// Scripts one stroke. The contact chatters from `from`, and closes a last time at `from + bounce`.
+// It chatters again from `until`, and opens a last time at `until + bounce`. A contact follows its
+// most recent change, chatter included, even if two strokes of its key overlap.
 pub fn SimulatedGrid.hold(
   edit self,
   key: Key,

@@ -126,6 +126,37 @@ test "a read shows the latest change that's due, in whatever order they were scr
   }
 }
 
+// These are few enough that strokes often overlap, and changes often tie.
+type Milliseconds = Int where 0 <= it <= 8
+type Stroke { from: Milliseconds, bounce: Milliseconds, steady: Milliseconds }
+
+test "however strokes overlap, a contact follows its most recent change, chatter included" (
+  strokes: [Stroke; 3],
+  seed: u64,
+) {
+  var grid = SimulatedGrid.new(Layout.parse("x"), seed)
+
+  // When each spell of chatter begins and ends, and whether its last change closes the contact.
+  var spells = List<(Duration, Duration, Bool)>()
+  for stroke in strokes {
+    (from, bounce) = (stroke.from * 1ms, stroke.bounce * 1ms)
+    until = from + bounce + stroke.steady * 1ms
+    grid.hold(Key { row: 0, column: 0 }, from, until, bounce)
+    spells += [(from, from + bounce, true), (until, until + bounce, false)]
+  }
+
+  spells.sort_by(((_, end, _)) => end)
+  with Grid = edit grid {
+    for tick in 0..=32 {
+      now = tick * 1ms + 500us
+      if spells.any(((start, end, _)) => start < now < end) { continue }
+      _ = Grid.pause_until(now)
+      latest = spells.last_where(((_, end, _)) => end < now)
+      expect (read_rows(1) == 1) == (latest is some((_, _, true)))
+    }
+  }
+}
+
 test "an hour's typing can be scripted one key at a time" {
   var grid = SimulatedGrid.new(Layout.from_masks(List.filled(8, u64(0xff))))
   for number in 0..64 {

@@ -11,6 +11,16 @@ test "a stroke that bounces is one press and one release" (seed: u64) {
   expect board.events_until(72ms) == [:release(key(1, 0))] and not board.scanner.is_down(key(1, 0))
 }
 
+test "of two strokes that overlap, the first one's end opens the key, unless chatter follows it" {
+  (bounce, earliest, latest) = each((0ms, 56, 56), (3ms, 205, 210))
+  var board = Keyboard.full(Timing {})
+  board.grid.hold(key(0, 0), 10ms, 50ms)
+  board.grid.hold(key(0, 0), 48ms, 200ms, bounce)
+  heard = board.timeline_until(1s)
+  expect heard.map(((_, event)) => event) == [:press(key(0, 0)), :release(key(0, 0))]
+  expect heard[0].0 == 16 and earliest <= heard[1].0 <= latest
+}
+
 test "a glitch is neither a press nor a release" {
   var board = Keyboard.new("xx")
   board.grid.hold(key(0, 0), 10ms, 14900us)
