@@ -1,9 +1,7 @@
 # Notes
 
 ## Open questions
-- Should turning off a key that's down release it at once? The ticket doesn't say, and rule 3
-  forbids it. So it stays down, with no repeats, until it's let go or becomes stuck, and its release
-  comes even though it's off. A program that can't wait for that has `release_all`.
+None.
 
 ## Rules that must always hold
 1. I never get a key that I didn't press, with stuck keys or without: a key that other closed

@@ -128,6 +128,17 @@ test "a key that's turned on doesn't take the repeats back from a later one" {
     == repeats(arrow, 706, 2) + [(756, :release(arrow)), (2006, :release(system))]
 }
 
+test "a key's repeats come back when it's turned on, though another was released while it was off" {
+  var board = Keyboard.full(Timing {})
+  board.grid.hold(arrow, 10ms, 200ms)
+  board.grid.hold(system, 50ms, 890ms)
+  expect board.timeline_until(100ms) == [(16, :press(arrow)), (56, :press(system))]
+  board.scanner.turn_off(system)
+  expect board.timeline_until(300ms) == [(206, :release(arrow))]
+  board.scanner.turn_on(system)
+  expect board.timeline_until(2s) == repeats(system, 800, 3) + [(896, :release(system))]
+}
+
 test "release_all releases a key that's down and off, and leaves it off" {
   var board = Keyboard.full(Timing {})
   board.grid.hold(system, 10ms, 2s)
