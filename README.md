@@ -64,10 +64,10 @@ repeat.
 
 ## Maps
 **The promise of no phantom presses needs a map with every real switch, and sound wiring.** A switch
-that's marked `.` still conducts, and the scanner can't allow for it. If a board with the map above
-really has a fourth switch, holding (0,0), (1,0) and (1,1) presses (0,1), since the pins read just
-as they would for a real (0,1). Faulty wiring makes phantoms too. A shorted column, for one, presses
-all its keys.
+that's marked `.` still conducts, and the scanner can't allow for it. Say that the map's rows are
+`x x` and `x .`, and the board really has all four switches. Then holding (0,0), (1,0) and (1,1)
+presses (0,1), since the pins read just as they would for a real (0,1). Faulty wiring makes phantoms
+too. A shorted column, for one, presses all its keys.
 
 So to disable a key, keep it in the map, and [turn it off](#turning-a-key-off).
 
@@ -87,7 +87,8 @@ fn events_of_frame(edit scanner: Scanner) -> List<Event> {
 
 `poll` still waits for the next scan or look, and sleeps when the keys are idle. If a frame mustn't
 wait, write `scanner.scan()` in place of the line with `poll`. Either way, the grid is only read
-once a frame, and a stroke has to show in at least two scans.
+once a frame. So a stroke has to span at least two frames' scans, and the warning below about
+[scans that are far apart](#what-a-grid-with-no-diodes-cant-tell) applies.
 
 ## Stuck keys
 A jammed key, or a book on the keyboard, would type for ever and keep the scanner awake. With
@@ -176,8 +177,8 @@ These hold whatever the pins and the clock return:
   waiting. First it drives the rows, then arms the columns, and then checks that none is active.
 - **Dozing.** It only dozes if you've set both a stuck time and a sleep time, no key is down, and
   the stuck keys read closed with no others. A scan that changes any row's reading ends the doze.
-  Each scan that leaves it dozing, including the first, ends with no row driven, and no call drives
-  one until the next look.
+  Each scan that leaves it dozing, including the first, ends with no row driven. In a doze, `wait`
+  drives none, and no call that changes the scanner leaves one driven.
 - **Pace.** `poll` always waits before it scans, and `scan` never pauses or sleeps. `wait` returns
   at once if a press or a release is waiting. Otherwise, unless the scanner is idle, it pauses until
   `scan_every` after the last scan began. In a doze, it uses `doze_every` if that's longer.
@@ -213,6 +214,7 @@ itself.
 - That a stroke of the length given above arrives while it dozes, and that letting go for that long
   frees a stuck key. Both are tried with random timings, slow pins and late timers.
 - That a key wakes the scanner, at whichever microsecond of going to sleep it's pressed.
+- That a caller who takes all the waiting events in each frame gets a stroke that follows a chord.
 - What `is_held_back` says of a key that's on.
 - The map's parser, and the simulated grid's script, bounce, clock and interrupt. The simulation
   checks its arguments at run time.
