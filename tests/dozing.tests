@@ -1,7 +1,5 @@
 import ../keymatrix { Grid, Key, Layout, Scanner, Timing }
-import ./runs { Keyboard, key }
-
-const jam = key(0, 0)
+import ./runs { Keyboard, jam, key, take_events }
 
 // Waits and scans once. Returns how long after the call the scan began, and how many reads it took.
 fn next_scan(edit board: Keyboard) -> (Duration, Int) {
@@ -171,7 +169,7 @@ test "a caller that waits and scans separately gets the same events for the same
   var parts = copy polled, events = polled.events_until(4s)
   while parts.grid.time < polled.grid.time {
     _ = next_scan(edit parts)
-    while parts.scanner.next_event() is some(event) { expect event == events.remove(0) }
+    for event in take_events(edit parts.scanner) { expect event == events.remove(0) }
   }
 
   expect events == [] and parts.grid.reads == polled.grid.reads and parts.scanner.is_dozing()

@@ -1,6 +1,6 @@
 // A caller that comes to the scanner once a frame.
 import ../keymatrix { Event, Grid, Scanner, Timing }
-import ./runs { Keyboard, key }
+import ./runs { Keyboard, key, take_events }
 
 const letter = key(5, 9)
 
@@ -29,7 +29,7 @@ fn timeline(caller: Caller) -> List<(Int, Event)> {
         :polls_and_takes_all => events = events_of_frame(edit board.scanner)
         :scans_and_takes_all => {
           board.scanner.scan()
-          while board.scanner.next_event() is some(event) { events.push(event) }
+          events = take_events(edit board.scanner)
         }
       }
 

@@ -3,7 +3,7 @@
 import random
 import ../keymatrix { Event, Grid, Key, Timing }
 import ./circuit
-import ./runs { Keyboard, key }
+import ./runs { Keyboard, key, take_events }
 
 type KeyState {
   key: Key,
@@ -99,12 +99,6 @@ fn Model.set_off(edit self, place: Key, is_off: Bool) {
   if state.is_off != is_off { (state.is_off, state.certain_since) = (is_off, none) }
 }
 
-fn take_events(edit board: Keyboard) -> List<Event> {
-  var events = List<Event>()
-  while board.scanner.next_event() is some(event) { events.push(event) }
-  events
-}
-
 test "the scanner agrees with a plain model, with any timing, stalls and release_all" (seed: u64) {
   var rng = random.new(seed), closed = List<Key>()
   timing = Timing {
@@ -136,10 +130,10 @@ test "the scanner agrees with a plain model, with any timing, stalls and release
         board.scanner.scan()
       }
 
-      expect take_events(edit board) == model.scan(closed, start, board.grid.time)
+      expect take_events(edit board.scanner) == model.scan(closed, start, board.grid.time)
       if rng.below(50) == 0 {
         board.scanner.release_all()
-        expect take_events(edit board) == model.release_all()
+        expect take_events(edit board.scanner) == model.release_all()
       }
 
       // Some of these places have no key.

@@ -38,8 +38,7 @@ test "it doesn't sleep while a key is held, or while it owes a release" {
   var board = Keyboard.new("x", Timing { sleep_after: 0s, repeat: none })
   board.grid.hold(key(0, 0), 0ms, 1s)
   expect board.events_until(1005ms) == [:press(key(0, 0))] and board.grid.time_asleep == 0s
-  expect board.listen_until(2s).map(one => (one.at.ms(), one.event))
-    == [(1006, :release(key(0, 0)))]
+  expect board.timeline_until(2s) == [(1006, :release(key(0, 0)))]
   expect board.grid.time_asleep > 990ms
 }
 

@@ -1,13 +1,10 @@
 // The stroke that README.md promises in a doze, on boards with slow pins or a late timer.
 import random
-import ../keymatrix { Event, Grid, Layout, Scanner, Timing }
-import ../simulated { SimulatedGrid }
+import ../keymatrix { Event, Grid, Timing }
 import ./circuit
-import ./runs { key }
+import ./runs { Keyboard, jam, key, poll_until, with_stuck_time }
 
-const jam = key(0, 0)
 const letter = key(7, 3)
-const with_stuck_time = Timing { stuck_after: 2s }
 
 // How long README.md says that a stroke has to last.
 fn promised(timing: Timing, longest_scan: Duration, most_late: Duration) -> Duration {
@@ -54,36 +51,14 @@ Lag is Grid {
   forward drive, now, arm, wait_for_interrupt, disarm
 }
 
-type SlowBoard { grid: SimulatedGrid, lag: Lag, scanner: Scanner }
-
-fn SlowBoard.events_until(edit self, end: Duration) -> List<Event> {
-  var events = List<Event>()
-  @grid.set_alarm(end)
-  with Grid = edit @grid {
-    with Grid = edit @lag {
-      while Grid.now() < end {
-        if @scanner.poll() is some(event) { events.push(event) }
-      }
+// Runs the board with this lag between its scanner and its grid.
+fn Lag.events_until(edit self, edit board: Keyboard, end: Duration) -> List<Event> {
+  board.grid.set_alarm(end)
+  with Grid = edit board.grid {
+    with Grid = edit self {
+      poll_until(edit board.scanner, end).map(heard => heard.event)
     }
   }
-
-  while @scanner.next_event() is some(event) { events.push(event) }
-  events
-}
-
-// A full 8 by 16 grid that's dozing on the jam, a little before 3s.
-fn SlowBoard.jammed(call_time: Duration, tick: Duration) -> SlowBoard {
-  layout = Layout.from_masks(List.filled(8, u64(0xffff)))
-  var board = SlowBoard {
-    grid: SimulatedGrid.new(layout, call_time: call_time),
-    lag: Lag { tick },
-    scanner: Scanner.new(layout, with_stuck_time),
-  }
-
-  board.grid.set_contact(jam, true, 10ms)
-  _ = board.events_until(2950ms)
-  expect board.scanner.is_dozing()
-  board
 }
 
 // The time of each drive and read, the timer's tick, and the promise in whole milliseconds.
@@ -96,24 +71,28 @@ const boards: List<(Duration, Duration, Duration)> = [
 
 test "a stroke of the promised length arrives with slow pins or a coarse timer" {
   (call_time, tick, length) = boards[each(0..boards.size)]
-  dozing = SlowBoard.jammed(call_time, tick)
+  var dozing = Keyboard.jammed(call_time: call_time), lag = Lag { tick }
+  _ = lag.events_until(edit dozing, 2950ms)
+  expect dozing.scanner.is_dozing()
   for start in 0..1000 {
     var board = copy dozing
     from = 3s + start * 100us
     board.grid.hold(letter, from, from + length)
-    expect board.events_until(from + length + 40ms) == [:press(letter), :release(letter)]
+    expect lag.events_until(edit board, from + length + 40ms) == [:press(letter), :release(letter)]
   }
 }
 
 test "letting go for the promised time frees a stuck key with slow pins or a coarse timer" {
   (call_time, tick, length) = boards[each(0..boards.size)]
-  dozing = SlowBoard.jammed(call_time, tick)
+  var dozing = Keyboard.jammed(call_time: call_time), lag = Lag { tick }
+  _ = lag.events_until(edit dozing, 2950ms)
+  expect dozing.scanner.is_dozing()
   for start in 0..1000 {
     var board = copy dozing
     from = 3s + start * 100us
     board.grid.set_contact(jam, false, from)
     board.grid.set_contact(jam, true, from + length)
-    expect board.events_until(from + length + 40ms) == [:press(jam)]
+    expect lag.events_until(edit board, from + length + 40ms) == [:press(jam)]
   }
 }
 
@@ -138,7 +117,7 @@ fn try_a_random_board(edit rng: random.Rng) {
   }
 
   (rows, call_time) = (1 + rng.below(4), 1us + any_time(edit rng) / 10)
-  lag = Lag {
+  var lag = Lag {
     retries: rng.below(3),
     jitter: any_time(edit rng),
     rng: random.new(u64(rng.below(9999))),
@@ -147,19 +126,13 @@ fn try_a_random_board(edit rng: random.Rng) {
   // At most, a scan drives and reads several rows together, and then each of them.
   longest_scan = call_time * (2 + lag.retries) * (1 + rows)
   length = promised(timing, longest_scan, lag.jitter)
-  layout = Layout.from_masks(List.filled(rows, u64(0b111)))
-  var board = SlowBoard {
-    grid: SimulatedGrid.new(layout, call_time: call_time),
-    lag,
-    scanner: Scanner.new(layout, timing),
-  }
-
+  var board = Keyboard.new("xxx\n".repeat(rows), timing, call_time: call_time)
   switches = List.filled_by(rows * 3, at => key(at / 3, at % 3))
   surely_jammed = switches[rng.below(switches.size)]
   jammed = switches.filter(one => one == surely_jammed or rng.below(5) == 0)
   for one in jammed { board.grid.set_contact(one, true, 0s) }
   for moved in switches {
-    while not board.scanner.is_dozing() { _ = board.events_until(board.grid.time + 1us) }
+    while not board.scanner.is_dozing() { _ = lag.events_until(edit board, board.grid.time + 1us) }
 
     // The worst time to start is during a look, just after the key's row has been read.
     with Grid = edit board.grid { board.scanner.wait() }
@@ -167,9 +140,9 @@ fn try_a_random_board(edit rng: random.Rng) {
     until = from + length
     board.grid.set_contact(moved, not jammed.has(moved), from)
     board.grid.set_contact(moved, jammed.has(moved), until)
-    during = board.events_until(until)
+    during = lag.events_until(edit board, until)
     is_stuck = board.scanner.is_stuck(moved)
-    afterward = board.events_until(until + length)
+    afterward = lag.events_until(edit board, until + length)
     if jammed.has(moved) {
       expect is_stuck == circuit.reads_closed(jammed.filter(one => one != moved), moved)
     } else if circuit.is_certain(switches, jammed + [moved], moved) {

@@ -1,12 +1,9 @@
 import ../keymatrix { Event, Grid, Timing }
-import ./runs { Keyboard, key }
-
-const timing = Timing { stuck_after: 2s }
-const jam = key(0, 0)
+import ./runs { Keyboard, jam, key, with_stuck_time }
 
 test "a jammed key repeats until the stuck time, and is then released for good" {
   var board = Keyboard.jammed()
-  expect board.listen_until(3s).map(one => (one.at.ms(), one.event))
+  expect board.timeline_until(3s)
     == [(16, :press(jam))]
       + List.filled_by(46, count => (516 + 33 * count, Event.repeat(jam)))
       + [(2016, :release(jam))]
@@ -22,7 +19,7 @@ test "with no stuck time, a jammed key is never released" {
 }
 
 test "short openings neither put off nor free a stuck key, and it works again once it's let go" {
-  var board = Keyboard.full(timing)
+  var board = Keyboard.full(with_stuck_time)
   for (from, until) in [(10ms, 1000ms), (1003ms, 2050ms), (2053ms, 4000ms), (4500ms, 4600ms)] {
     board.grid.hold(jam, from, until)
   }
@@ -37,7 +34,7 @@ test "short openings neither put off nor free a stuck key, and it works again on
 }
 
 test "Shift stays down while I type" {
-  var board = Keyboard.full(timing)
+  var board = Keyboard.full(with_stuck_time)
   (shift, letter) = (key(0, 0), key(2, 2))
   board.grid.hold(shift, 10ms, 6s)
   for from in [1500ms, 3000ms] { board.grid.hold(letter, from, from + 50ms) }
@@ -63,7 +60,7 @@ test "a press in the very scan where Shift would become stuck keeps it down" {
 }
 
 test "a book's keys and its ghost become stuck, and none is pressed as it comes off" {
-  var board = Keyboard.full(timing)
+  var board = Keyboard.full(with_stuck_time)
   board.grid.hold(key(0, 0), 10ms, 3000ms)
   board.grid.hold(key(0, 1), 20ms, 3200ms)
   board.grid.hold(key(1, 0), 30ms, 3400ms)
@@ -108,12 +105,7 @@ test "a key is stuck as its release arrives, which is once and in order, even wi
   var board = Keyboard.jammed()
   board.grid.hold(key(0, 1), 10ms, 2010ms)
   board.grid.set_contact(key(0, 2), true, 10ms)
-  _ = board.events_until(2015ms)
-  with Grid = edit board.grid {
-    board.scanner.wait()
-    board.scanner.scan()
-  }
-
+  board.leave_waiting(2016ms)
   if each(false, true) { board.scanner.release_all() }
   for column in 0..3 {
     released = key(0, column)

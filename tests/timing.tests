@@ -8,7 +8,7 @@ test "a press and a release each wait out the debounce time that was asked for" 
   board.grid.hold(key(0, 0), 9500us, 49500us)
 
   // The scans at 10ms and 50ms see the changes, and the time runs from when those end.
-  expect board.listen_until(200ms).map(one => (one.at.ms(), one.event))
+  expect board.timeline_until(200ms)
     == [(11 + debounce, :press(key(0, 0))), (51 + debounce, :release(key(0, 0)))]
 }
 

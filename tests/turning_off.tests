@@ -1,5 +1,5 @@
 import ../keymatrix { Event, Grid, Key, Timing }
-import ./runs { Keyboard, key }
+import ./runs { Keyboard, key, with_stuck_time }
 
 const arrow = key(0, 0)
 const system = key(3, 3)
@@ -158,8 +158,6 @@ test "a key that's off still makes ghosts, and the other keys on its loop are in
   expect board.scanner.is_held_back(ghost) and not board.scanner.is_held_back(system)
   expect board.timeline_until(1110ms) == repeats(arrow, 1099, 1)
 }
-
-const with_stuck_time = Timing { stuck_after: 2s }
 
 test "striking a key that's off isn't a press for the stuck time" {
   var board = game_mode(with_stuck_time)
