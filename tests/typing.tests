@@ -62,74 +62,63 @@ fn Session.stroke_at(self, pressed: Key, at: Duration) -> Int? {
   })
 }
 
-test "every event is of a real stroke, and each stroke is pressed and released once" (seed: u64) {
-  var session = random_session(seed, stuck_after: each(none, some(3ms), some(40ms)))
-  var down = Set<Key>(), pressed_strokes = Set<Int>()
-  for heard in session.board.listen_until(typing_time + 1s) {
-    match heard.event {
-      :press(pressed) => {
-        stroke = session.stroke_at(pressed, heard.at) else panic("{pressed} is a phantom")
-        expect not down.has(pressed) and not pressed_strokes.has(stroke)
-        down.add(pressed)
-        pressed_strokes.add(stroke)
-      }
-      :repeat(held) => expect down.has(held) and session.stroke_at(held, heard.at) is not none
-      :release(released) => {
-        expect down.has(released)
-        _ = down.swap_remove(released)
-      }
+// Checks a session's events, in order, against what the fingers did and which keys are off.
+type Judge { off: Set<Key> = Set(), down: Set<Key> = Set(), pressed_strokes: Set<Int> = Set() }
+
+fn Judge.check(edit self, session: Session, heard: Heard) {
+  match heard.event {
+    :press(pressed) => {
+      stroke = session.stroke_at(pressed, heard.at) else panic("{pressed} is a phantom")
+      expect not (@off.has(pressed) or @down.has(pressed) or @pressed_strokes.has(stroke))
+      @down.add(pressed)
+      @pressed_strokes.add(stroke)
+    }
+    :repeat(held) => {
+      expect @down.has(held) and not @off.has(held)
+      expect session.stroke_at(held, heard.at) is not none
+    }
+    :release(released) => {
+      expect @down.has(released)
+      _ = @down.swap_remove(released)
     }
   }
+}
 
-  expect down.is_empty() and session.board.scanner.is_idle()
+test "every event is of a real stroke, and each stroke is pressed and released once" (seed: u64) {
+  var session = random_session(seed, stuck_after: each(none, some(3ms), some(40ms)))
+  var judge = Judge {}
+  for heard in session.board.listen_until(typing_time + 1s) { judge.check(session, heard) }
+  expect judge.down.is_empty() and session.board.scanner.is_idle()
 }
 
 test "keys that go off and on at any moment type nothing while off, and work afterward" (
   seed: u64,
 ) {
   var session = random_session(seed, stuck_after: each(none, some(40ms)))
-  var rng = random.new(~seed), off = Set<Key>(), down = Set<Key>(), pressed_strokes = Set<Int>()
+  var rng = random.new(~seed), judge = Judge {}
   end = typing_time + 300ms
   while session.board.grid.time < end {
     // A key is often turned off between a scan and the taking of its events.
     if session.board.scanner.next_event() is some(event) {
-      match event {
-        :press(pressed) => {
-          stroke = session.stroke_at(pressed, session.board.grid.time) else panic("a phantom")
-          expect not (off.has(pressed) or down.has(pressed) or pressed_strokes.has(stroke))
-          down.add(pressed)
-          pressed_strokes.add(stroke)
-        }
-        :repeat(held) => {
-          expect down.has(held) and not off.has(held)
-          expect session.stroke_at(held, session.board.grid.time) is not none
-        }
-        :release(released) => {
-          expect down.has(released)
-          _ = down.swap_remove(released)
-        }
-      }
+      judge.check(session, Heard { at: session.board.grid.time, event })
     } else {
       session.board.grid.set_alarm(end)
-      with Grid = edit session.board.grid {
-        session.board.scanner.wait()
-        session.board.scanner.scan()
-      }
+      session.board.wait_and_scan()
     }
 
     if rng.below(3) == 0 {
       turned = session.switches[rng.below(session.switches.size)]
       if rng.below(3) == 0 {
         session.board.scanner.turn_off(turned)
-        off.add(turned)
+        judge.off.add(turned)
       } else {
         session.board.scanner.turn_on(turned)
-        _ = off.swap_remove(turned)
+        _ = judge.off.swap_remove(turned)
       }
     }
   }
 
-  expect down.is_empty()
+  expect judge.down.is_empty()
   for switch in session.switches {
     session.board.scanner.turn_on(switch)
     from = session.board.grid.time
