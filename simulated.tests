@@ -1,3 +1,6 @@
+import ./keymatrix { Timing }
+import ./tests/runs { Keyboard, key }
+
 fn grid_holding(drawing: Str, keys: [(Int, Int)]) -> SimulatedGrid {
   var grid = SimulatedGrid.new(Layout.parse(drawing))
   for (row, column) in keys { grid.hold(Key { row, column }, 0s, 1s) }
@@ -124,6 +127,16 @@ test "a read shows the latest change that's due, in whatever order they were scr
       }
     }
   }
+}
+
+test "of two strokes that overlap, the first one's end opens the key, unless chatter follows it" {
+  (bounce, earliest, latest) = each((0ms, 56, 56), (3ms, 205, 210))
+  var board = Keyboard.full(Timing {})
+  board.grid.hold(key(0, 0), 10ms, 50ms)
+  board.grid.hold(key(0, 0), 48ms, 200ms, bounce)
+  heard = board.timeline_until(1s)
+  expect heard.map(((_, event)) => event) == [:press(key(0, 0)), :release(key(0, 0))]
+  expect heard[0].0 == 16 and earliest <= heard[1].0 <= latest
 }
 
 // These are few enough that strokes often overlap, and changes often tie.

@@ -51,7 +51,9 @@ test "a stroke of 33ms arrives wherever it starts between two looks, and the doz
   }
 }
 
-test "the shortest stroke that's sure to arrive follows the timing that was asked for" (at: u16) {
+// This isn't README.md's rule, which is `promised` in slow_boards.tests. These strokes are as long
+// as that, except where `scan_every` is longer than `doze_every`, and there they're 7ms shorter.
+test "on a fast, exact board, a stroke of doze_every, debounce and three scans arrives" (at: u16) {
   (scan_every, debounce, doze_every) = (each(300us, 8ms), each(0ms, 9ms), each(1ms, 60ms))
   timing = Timing {
     scan_every,

@@ -1,5 +1,5 @@
-// A slow, plain model of stuck keys, dozing and keys that are off, from the tickets' words. It
-// keeps a record for each key, and no masks. The contacts only move between scans.
+// A slow, plain model of stuck keys, dozing and keys that are off, by the rules in README.md and
+// NOTES.md. It keeps a record for each key, and no masks. The contacts only move between scans.
 import random
 import ../keymatrix { Event, Grid, Key, Timing }
 import ./circuit
