@@ -148,6 +148,43 @@ test "it doesn't doze while another key is down, or with no key stuck" {
   expect board.scanner.is_idle() and not board.scanner.is_dozing()
 }
 
+// The milliseconds of the scans that begin or end a doze, each with whether it began one. It runs
+// a copy of the board.
+fn doze_changes_until(board: Keyboard, end: Duration) -> List<(Int, Bool)> {
+  var trial = copy board, changes = List<(Int, Bool)>()
+  while trial.grid.time < end {
+    was_dozing = trial.scanner.is_dozing()
+    trial.wait_and_scan()
+    _ = take_events(edit trial.scanner)
+    is_dozing = trial.scanner.is_dozing()
+    if is_dozing != was_dozing { changes.push((trial.grid.time.ms(), is_dozing)) }
+  }
+
+  changes
+}
+
+test "a second jam ends the doze until it's stuck too, and then each look takes three reads" {
+  var board = Keyboard.jammed()
+  second = key(4, 4)
+  board.grid.set_contact(second, true, 3s)
+  expect doze_changes_until(board, 7s) == [(2116, true), (3016, false), (5122, true)]
+  expect board.strokes_until(6s)
+    == [(16, :press(jam)), (2016, :release(jam)), (3022, :press(second)), (5022, :release(second))]
+  expect board.scanner.is_stuck(second)
+  before = board.grid.reads
+  expect board.events_until(7s) == [] and board.grid.reads == before + 120
+}
+
+test "turning a key off doesn't end a doze, but striking that key does" {
+  var board = Keyboard.jammed()
+  _ = board.events_until(2500ms)
+  board.scanner.turn_off(key(3, 3))
+  expect board.scanner.is_dozing()
+  board.grid.hold(key(3, 3), 3000ms, 3100ms)
+  expect doze_changes_until(board, 4s) == [(3016, false), (3200, true)]
+  expect board.events_until(4s) == []
+}
+
 test "a closed switch that the map leaves out keeps it from dozing, as it does from sleeping" {
   timing = Timing { stuck_after: 50ms }
   var board = Keyboard.new("xx \n xx")

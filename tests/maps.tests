@@ -1,6 +1,6 @@
 // What the scanner makes of a map's empty crossings, and of a board that doesn't match its map.
-import ../keymatrix { Grid, Layout, Scanner, Timing }
-import ./runs { Keyboard, key }
+import ../keymatrix { Event, Grid, Layout, Scanner, Timing }
+import ./runs { Keyboard, key, poll_until, strokes, with_stuck_time }
 
 test "an empty crossing is never a key, and holds nothing back" {
   var board = Keyboard.new("xx \n x.")
@@ -47,4 +47,25 @@ test "the same switch makes no phantom if it's in the map, and turned off" {
   board.scanner.turn_off(key(1, 1))
   expect board.timeline_until(200ms) == [(16, :press(key(0, 0))), (36, :press(key(1, 0)))]
   expect board.timeline_until(1s) == [(206, :release(key(0, 0))), (206, :release(key(1, 0)))]
+}
+
+// Makes these columns of the grid around it active in every read.
+type Short { columns: u64 }
+
+Short is Grid {
+  fn read(self) -> u64 { Grid.read() | @columns }
+
+  forward drive, now, pause_until, arm, wait_for_interrupt, disarm
+}
+
+test "a shorted column presses all its keys, which become stuck, and the scanner dozes" {
+  var board = Keyboard.full(with_stuck_time)
+  heard = with Grid = edit board.grid {
+    with Grid = Short { columns: 1 << 2 } { poll_until(edit board.scanner, 2200ms) }
+  }
+
+  presses = List.filled_by(8, row => (6, Event.press(key(row, 2))))
+  releases = List.filled_by(8, row => (2006, Event.release(key(row, 2))))
+  expect strokes(heard) == presses + releases
+  expect board.scanner.is_dozing()
 }

@@ -1,5 +1,5 @@
 import ../keymatrix { Grid, Repeat, Timing }
-import ./runs { Keyboard, key }
+import ./runs { Keyboard, key, repeats }
 
 const quick = Timing { repeat: Repeat { delay: 100ms, interval: 20ms } }
 
@@ -38,6 +38,49 @@ test "only the latest key repeats, and an earlier one doesn't take over from it"
   board.grid.hold(c, 20ms, 150ms)
   expect board.events_until(900ms)
     == [:press(a), :press(b), :press(c), :release(b), :repeat(c), :repeat(c), :release(c)]
+}
+
+test "of two keys that one scan presses, the later one in the grid's order repeats" {
+  var board = Keyboard.full(Timing {})
+  (first, second) = (key(1, 7), key(2, 5))
+  for held in [second, first] { board.grid.hold(held, 10ms, 600ms) }
+  expect board.timeline_until(1s)
+    == [(16, :press(first)), (16, :press(second))]
+      + repeats(second, 516, 3)
+      + [(606, :release(first)), (606, :release(second))]
+}
+
+test "a key that was held back takes the repeats from one that closed after it" {
+  var board = Keyboard.full(Timing {})
+  (held_back, later) = (key(1, 0), key(5, 5))
+  board.grid.hold(key(0, 0), 10ms, 150ms)
+  board.grid.hold(key(0, 1), 30ms, 200ms)
+  board.grid.hold(held_back, 50ms, 700ms)
+  board.grid.hold(later, 100ms, 700ms)
+  expect board.timeline_until(2s) == [
+    (16, :press(key(0, 0))),
+    (36, :press(key(0, 1))),
+    (106, :press(later)),
+    (156, :release(key(0, 0))),
+    (156, :press(held_back)),
+    (206, :release(key(0, 1))),
+    (656, :repeat(held_back)),
+    (689, :repeat(held_back)),
+    (706, :release(held_back)),
+    (706, :release(later)),
+  ]
+}
+
+test "an opening that's too short to be a release starts the delay again" {
+  var board = Keyboard.full(Timing {})
+  worn = key(0, 0)
+  board.grid.hold(worn, 10ms, 560ms)
+  board.grid.hold(worn, 562ms, 1150ms)
+  expect board.timeline_until(2s)
+    == [(16, :press(worn))]
+      + repeats(worn, 516, 2)
+      + repeats(worn, 1061, 3)
+      + [(1156, :release(worn))]
 }
 
 test "a key doesn't repeat while a loop could be hiding its release" {

@@ -35,6 +35,11 @@ pub fn strokes(heard: [Heard]) -> List<(Int, Event)> {
   timeline(heard.filter(one => one.event is not :repeat(_)))
 }
 
+// A timeline of repeats at the default rate.
+pub fn repeats(held: Key, from: Int, count: Size) -> List<(Int, Event)> {
+  List.filled_by(count, done => (from + 33 * done, Event.repeat(held)))
+}
+
 pub data Keyboard { grid: SimulatedGrid, scanner: Scanner }
 
 // How long each use of the pins takes, unless a test slows them down.

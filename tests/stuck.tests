@@ -1,12 +1,10 @@
-import ../keymatrix { Event, Grid, Timing }
-import ./runs { Keyboard, jam, key, with_stuck_time }
+import ../keymatrix { Timing }
+import ./runs { Keyboard, jam, key, repeats, with_stuck_time }
 
 test "a jammed key repeats until the stuck time, and is then released for good" {
   var board = Keyboard.jammed()
   expect board.timeline_until(3s)
-    == [(16, :press(jam))]
-      + List.filled_by(46, count => (516 + 33 * count, Event.repeat(jam)))
-      + [(2016, :release(jam))]
+    == [(16, :press(jam))] + repeats(jam, 516, 46) + [(2016, :release(jam))]
   expect board.scanner.is_stuck(jam)
   expect not (board.scanner.is_down(jam) or board.scanner.is_held_back(jam))
   expect not (board.scanner.is_stuck(key(0, 1)) or board.scanner.is_stuck(key(63, 63)))

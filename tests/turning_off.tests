@@ -1,5 +1,5 @@
 import ../keymatrix { Event, Grid, Key, Timing }
-import ./runs { Keyboard, key, with_stuck_time }
+import ./runs { Keyboard, jam, key, repeats, with_stuck_time }
 
 const arrow = key(0, 0)
 const system = key(3, 3)
@@ -9,10 +9,6 @@ fn game_mode(timing: Timing = Timing {}) -> Keyboard {
   var board = Keyboard.full(timing)
   board.scanner.turn_off(system)
   board
-}
-
-fn repeats(held: Key, from: Int, count: Size) -> List<(Int, Event)> {
-  List.filled_by(count, done => (from + 33 * done, Event.repeat(held)))
 }
 
 test "a key that's off gives no event, and the scanner sleeps once it's let go" {
@@ -203,6 +199,24 @@ test "a press that's dropped isn't a press for the stuck time, but another in it
   if is_letter_taken { expect board.scanner.next_event() == :press(letter) }
   board.scanner.turn_off(system)
   expect board.strokes_until(4s).last() == (if has_letter { 3506 } else { 2016 }, :release(arrow))
+}
+
+test "if all of a scan's presses are dropped, the stuck time runs from the press before them" {
+  var board = Keyboard.jammed()
+  (earlier, letter) = (key(1, 1), key(2, 2))
+  board.grid.hold(earlier, 1000ms, 1050ms)
+  for held in [letter, system] { board.grid.hold(held, 1500ms, 1550ms) }
+  expect board.strokes_until(1100ms)
+    == [(16, :press(jam)), (1006, :press(earlier)), (1056, :release(earlier))]
+  board.leave_waiting(1506ms)
+  board.scanner.turn_off(letter)
+  if each(true, false) {
+    board.scanner.turn_off(system)
+    expect board.strokes_until(4s) == [(3006, :release(jam))]
+  } else {
+    expect board.strokes_until(4s)
+      == [(1506, :press(system)), (1556, :release(system)), (3506, :release(jam))]
+  }
 }
 
 test "turning a key off doesn't undo a press that release_all dropped, for the stuck time" {
