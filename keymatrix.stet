@@ -6,17 +6,19 @@ pub module
 
 must only panic explicitly
 
-import ./src/debounce { Debouncer, Span, is_debounced }
+import ./src/debounce { Debouncer, is_debounced }
 import ./src/detours
 import ./src/layout
 import ./src/masks
 import ./src/repeater { Repeater }
 import ./src/reporter { Reporter }
 import ./src/snapshot { Snapshot, pins_show }
-import ./src/stuck { StuckKeys, is_closed_key }
+import ./src/stuck { StuckKeys }
+import ./src/times { Span }
 
+pub type Delay = times.Delay
 pub type Event = reporter.Event
-pub type Interval = repeater.Interval
+pub type Interval = times.Interval
 pub type Key = layout.Key
 pub type Layout = layout.Layout
 pub type LayoutError = layout.LayoutError
@@ -48,8 +50,6 @@ pub port Grid {
 
   disarm()
 }
-
-pub type Delay = Duration where it >= 0s
 
 pub data Timing {
   scan_every: Delay = 1ms,
@@ -160,7 +160,7 @@ pub type Scanner {
   claim if @stuck.is_any_held { @is_settling }
   claim @stuck.limit is none
     or @stuck.is_any_held
-    or every key: Key { not is_closed_key(@seen, key) }
+    or every key: Key { not @seen.is_closed_key(key) }
 
   // It only dozes while no key is down, and the keys that read closed are just the stuck ones.
   claim if @dozes {
@@ -170,7 +170,7 @@ pub type Scanner {
       and @stuck.keys.any(keys => keys != 0)
       and not @reporter.has_due
       and every key: Key {
-        not layout.includes(@reporter.down, key) and @stuck.has(key) == is_closed_key(@seen, key)
+        not layout.includes(@reporter.down, key) and @stuck.has(key) == @seen.is_closed_key(key)
       }
   }
 
@@ -209,8 +209,8 @@ spec fn timer(debouncers: [Debouncer], key: Key) -> Duration? {
 }
 
 // Whether a key's press or release is still queued, or is the event that was just taken.
-spec fn is_kept(reports: Reporter, taken: Event?, key: Key) -> Bool {
-  reports.is_due(key) or taken == :press(key) or taken == :release(key)
+spec fn is_kept(reporter: Reporter, taken: Event?, key: Key) -> Bool {
+  reporter.is_due(key) or taken == :press(key) or taken == :release(key)
 }
 
 pub fn Scanner.new(layout: Layout, timing: Timing = Timing {}) -> Scanner {
@@ -679,21 +679,21 @@ fn settle(
   stuck_keys: [u64],
   off: [u64],
   edit debouncers: [Debouncer],
-  edit reports: Reporter,
+  edit reporter: Reporter,
   scan: Span,
   delay: Duration,
 ) -> Bool {
-  require debouncers.size == seen.readings.size, reports.down.size == debouncers.size
+  require debouncers.size == seen.readings.size, reporter.down.size == debouncers.size
   require stuck_keys.size == debouncers.size, off.size == debouncers.size
-  proved require not reports.has_due
-  claim reports.down == old reports.down
+  proved require not reporter.has_due
+  claim reporter.down == old reporter.down
   claim every key: Key {
     is_debounced(
       timer(old debouncers, key),
-      has_changed(seen, reports.down, stuck_keys, off, key),
+      has_changed(seen, reporter.down, stuck_keys, off, key),
       scan,
       delay,
-      reports.is_due(key),
+      reporter.is_due(key),
       timer(debouncers, key),
     )
   }
@@ -704,17 +704,17 @@ fn settle(
   var waiting: u64 = 0
   for row in 0..debouncers.size {
     invariant every later in row..debouncers.size {
-      debouncers[later] == (old debouncers)[later] and reports.due[later] == 0
+      debouncers[later] == (old debouncers)[later] and reporter.due[later] == 0
     }
 
     invariant every key: Key {
       if key.row < row {
         is_debounced(
           timer(old debouncers, key),
-          has_changed(seen, reports.down, stuck_keys, off, key),
+          has_changed(seen, reporter.down, stuck_keys, off, key),
           scan,
           delay,
-          reports.is_due(key),
+          reporter.is_due(key),
           timer(debouncers, key),
         )
       }
@@ -723,7 +723,7 @@ fn settle(
     invariant waiting != 0 or every done in 0..row { debouncers[done].waiting == 0 }
 
     // Most rows read just as the caller has been told.
-    down = reports.down[row]
+    down = reporter.down[row]
     if ((seen.readings[row] ^ down) | debouncers[row].waiting) == 0 { continue }
 
     // What's debounced is being certain, and not just reading closed. Otherwise a ghost would get
@@ -731,7 +731,7 @@ fn settle(
     closing = seen.certain[row] & ~down & ~stuck_keys[row] & ~off[row]
     changed = closing | (down & ~seen.readings[row])
     if (changed | debouncers[row].waiting) == 0 { continue }
-    reports.queue(row, debouncers[row].settle(changed, scan, delay))
+    reporter.queue(row, debouncers[row].settle(changed, scan, delay))
     waiting |= debouncers[row].waiting
   }
 

@@ -1,9 +1,7 @@
 // Waits out contact bounce. Each key has its own timer, so one that chatters doesn't delay the
 // rest.
 import ./masks { Line, max_lines }
-
-// When a scan began and ended. Its readings were taken at some time in between.
-pub data Span { start: Duration, end: Duration }
+import ./times { Span }
 
 // The timers of one row.
 pub type Debouncer {

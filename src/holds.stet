@@ -1,7 +1,8 @@
 // Times how long each key has read closed. An opening that's too short to count as a release
 // doesn't restart the time.
-import ./debounce { Debouncer, Span, is_debounced }
+import ./debounce { Debouncer, is_debounced }
 import ./masks { Line, max_lines }
+import ./times { Span }
 
 // The timers of one row.
 pub type HoldTimer {

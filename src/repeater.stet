@@ -1,7 +1,6 @@
 // Times the repeats of the latest key to be pressed.
 import ./layout { Key }
-
-pub type Interval = Duration where it > 0s
+import ./times { Interval }
 
 pub data Repeat { delay: Interval = 500ms, interval: Interval = 33ms }
 

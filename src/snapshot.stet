@@ -108,6 +108,11 @@ fn read_rows(map: Layout, rows: u64) -> u64 {
 
 pub fn Snapshot.reads_closed(self, key: Key) -> Bool { layout.includes(@readings, key) }
 
+// An empty crossing can read closed too, but it isn't a key.
+pub spec fn Snapshot.is_closed_key(self, key: Key) -> Bool {
+  @layout.has(key) and @reads_closed(key)
+}
+
 pub fn Snapshot.is_certain(self, key: Key) -> Bool {
   claim result == detours.is_beyond_doubt(@layout.switches, @readings, key)
 

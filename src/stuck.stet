@@ -1,10 +1,9 @@
 // Gives up on keys that have been closed for too long, and frees them once they're let go.
-import ./debounce { Span }
 import ./holds { Hold, HoldTimer, is_followed }
 import ./layout { Key, includes }
-import ./repeater { Interval }
 import ./reporter { Reporter }
 import ./snapshot { Snapshot }
+import ./times { Interval, Span }
 
 pub type StuckKeys {
   // The stuck time. With none, nothing is timed.
@@ -44,10 +43,6 @@ pub spec fn StuckKeys.hold(self, key: Key) -> Hold {
 
 spec fn no_hold() -> Hold { Hold { closed_at: none, opened_at: none } }
 
-pub spec fn is_closed_key(seen: Snapshot, key: Key) -> Bool {
-  seen.layout.has(key) and seen.reads_closed(key)
-}
-
 // What a scan does with one key. It becomes stuck just when it reads closed, is down, held back
 // or off, and neither its hold nor the last press began within the stuck time. It stays stuck until
 // its hold ends.
@@ -62,7 +57,7 @@ pub spec fn StuckKeys.follows(
   key: Key,
 ) -> Bool {
   limit = @limit else return not @has(key)
-  is_closed = is_closed_key(seen, key)
+  is_closed = seen.is_closed_key(key)
   is_overdue = is_closed
     and (includes(down, key) or not seen.is_certain(key) or includes(off, key))
     and @hold(key).closed_at is some(since)
@@ -80,31 +75,31 @@ pub fn StuckKeys.update(
   seen: Snapshot,
   is_different: Bool,
   off: [u64],
-  edit reports: Reporter,
+  edit reporter: Reporter,
   scan: Span,
   debounce: Duration,
 ) -> Bool {
-  require @keys.size == seen.readings.size, reports.down.size == @keys.size, off.size == @keys.size
-  claim @limit == old @limit and @keys.size == old @keys.size and reports.down == old reports.down
+  require @keys.size == seen.readings.size, reporter.down.size == @keys.size, off.size == @keys.size
+  claim @limit == old @limit and @keys.size == old @keys.size and reporter.down == old reporter.down
   claim every key: Key {
-    @follows(old self, seen, reports.down, off, scan, debounce, key)
+    @follows(old self, seen, reporter.down, off, scan, debounce, key)
   }
 
   claim every key: Key {
-    reports.is_due(key)
-      == ((old reports).is_due(key)
-        or (includes(reports.down, key) and @has(key) and not (old self).has(key)))
+    reporter.is_due(key)
+      == ((old reporter).is_due(key)
+        or (includes(reporter.down, key) and @has(key) and not (old self).has(key)))
   }
 
   claim if @limit is not none {
-    @pressed_at == if (old reports).has_press() { scan.start } else { old @pressed_at }
+    @pressed_at == if (old reporter).has_press() { scan.start } else { old @pressed_at }
   }
 
   claim if @limit is not none and @alone_since is some(since) {
     (since == scan.start or (since == old @alone_since and not is_different))
       and @is_any_held
       and @keys.any(keys => keys != 0)
-      and every key: Key { @has(key) == is_closed_key(seen, key) }
+      and every key: Key { @has(key) == seen.is_closed_key(key) }
   }
 
   claim never allocates
@@ -112,7 +107,7 @@ pub fn StuckKeys.update(
   limit = @limit else return false
 
   // A press in this very scan counts, or Shift could be released just ahead of its letter.
-  if reports.has_press() { @pressed_at = scan.start }
+  if reporter.has_press() { @pressed_at = scan.start }
   is_typing = scan.start - @pressed_at < limit
 
   var waiting: u64 = 0, any_held: u64 = 0
@@ -120,16 +115,16 @@ pub fn StuckKeys.update(
     invariant every later in row..@keys.size {
       @timers[later] == (old @timers)[later]
         and @keys[later] == (old @keys)[later]
-        and reports.due[later] == (old reports.due)[later]
+        and reporter.due[later] == (old reporter.due)[later]
     }
 
     invariant any_held != 0 or every done in 0..row { @keys[done] == 0 }
     invariant every key: Key {
       if key.row < row {
-        @follows(old self, seen, reports.down, off, scan, debounce, key)
-          and reports.is_due(key)
-            == ((old reports).is_due(key)
-              or (includes(reports.down, key) and @has(key) and not (old self).has(key)))
+        @follows(old self, seen, reporter.down, off, scan, debounce, key)
+          and reporter.is_due(key)
+            == ((old reporter).is_due(key)
+              or (includes(reporter.down, key) and @has(key) and not (old self).has(key)))
           and (any_held != 0 or @hold(key) == no_hold())
       }
     }
@@ -140,9 +135,9 @@ pub fn StuckKeys.update(
     @keys[row] &= held
     if not is_typing and closed != 0 {
       // The other closed keys are on their way to being pressed.
-      candidates = closed & (reports.down[row] | ~seen.certain[row] | off[row]) & ~@keys[row]
+      candidates = closed & (reporter.down[row] | ~seen.certain[row] | off[row]) & ~@keys[row]
       overdue = @timers[row].held_for(candidates, limit, scan.start)
-      reports.queue(row, overdue & reports.down[row])
+      reporter.queue(row, overdue & reporter.down[row])
       @keys[row] |= overdue
     }
 
@@ -165,7 +160,7 @@ fn are_alone(stuck: [u64], seen: Snapshot) -> Bool {
   require stuck.size == seen.readings.size
   claim if result {
     stuck.any(keys => keys != 0)
-      and every key: Key { includes(stuck, key) == is_closed_key(seen, key) }
+      and every key: Key { includes(stuck, key) == seen.is_closed_key(key) }
   }
 
   if not seen.is_any_closed { return false }

@@ -1,0 +1,7 @@
+// The kinds of time that the scanner's parts share.
+
+pub type Delay = Duration where it >= 0s
+pub type Interval = Duration where it > 0s
+
+// When a scan began and ended. Its readings were taken at some time in between.
+pub data Span { start: Duration, end: Duration }
