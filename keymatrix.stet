@@ -90,10 +90,6 @@ pub type Scanner {
   scanned_at: Duration = 0s,
   next_scan: Duration = 0s,
 
-  // When the scan began that found the last press to be taken, or to be dropped by `release_all`.
-  // The stuck time goes back to this if `turn_off` drops all of a later scan's presses.
-  typed_at: Duration = 0s,
-
   // If the last scan found every switch open, when the first in that run of scans began.
   quiet_since: Duration? = none,
 
@@ -127,10 +123,6 @@ pub type Scanner {
 
   // Only a key that's off has its repeats suspended.
   claim if @repeater.suspended is some(key) { layout.includes(@off, key) }
-
-  // The stuck time runs from the last press that wasn't dropped by turning its key off.
-  claim @stuck.limit is none
-    or @stuck.pressed_at == if @reporter.has_press() { @scanned_at } else { @typed_at }
 
   // Only a certain key is ever waiting to be pressed.
   claim every key: Key {
@@ -212,6 +204,8 @@ spec fn timer(debouncers: [Debouncer], key: Key) -> Duration? {
 spec fn is_kept(reporter: Reporter, taken: Event?, key: Key) -> Bool {
   reporter.is_due(key) or taken == :press(key) or taken == :release(key)
 }
+
+spec fn Scanner.last_press(self) -> Duration { @reporter.last_press(@scanned_at) }
 
 pub fn Scanner.new(layout: Layout, timing: Timing = Timing {}) -> Scanner {
   claim every key: Key {
@@ -309,7 +303,10 @@ pub fn Scanner.poll(edit self) -> Event? fails NoAnswer uses Grid {
   }
 
   // Only its scan makes a key stuck or frees it.
-  claim if Grid.read never called { identical(@stuck, old @stuck) }
+  claim if Grid.read never called {
+    identical(@stuck, old @stuck) and @last_press() == (old self).last_press()
+  }
+
   claim if succeeds {
     Grid.read never called
       or (last Grid.now returned end and every key: Key {
@@ -320,6 +317,7 @@ pub fn Scanner.poll(edit self) -> Event? fails NoAnswer uses Grid {
           @off,
           Span { start: @scanned_at, end },
           @timing.debounce,
+          @last_press(),
           key,
         )
       })
@@ -438,14 +436,13 @@ pub inline fn Scanner.scan(edit self) uses Grid {
         @off,
         Span { start: @scanned_at, end },
         @timing.debounce,
+        @last_press(),
         key,
       )
     }
   }
 
-  claim if not old @reporter.has_due and @timing.stuck_after is not none {
-    @stuck.pressed_at == if @reporter.has_press() { @scanned_at } else { old @stuck.pressed_at }
-  }
+  claim @reporter.pressed_at == old @reporter.pressed_at
 
   // A scan that changes any reading is followed at the full rate.
   claim if @dozes { @seen.readings == old @seen.readings }
@@ -516,7 +513,9 @@ pub inline fn Scanner.next_event(edit self) -> Event? {
   claim if result is some(:press(key) | :repeat(key)) { not @is_off(key) }
 
   claim identical(@stuck, old @stuck) and @dozes == old @dozes
-  claim @typed_at == if result is some(:press(_)) { @scanned_at } else { old @typed_at }
+  claim @last_press() == (old self).last_press()
+  claim @reporter.pressed_at
+    == if result is some(:press(_)) { @scanned_at } else { old @reporter.pressed_at }
   claim if old @reporter.has_due { result is some(:press(_) | :release(_)) }
 
   // Nothing that's queued is lost, and no timer is disturbed.
@@ -530,12 +529,8 @@ pub inline fn Scanner.next_event(edit self) -> Event? {
   claim if not old @reporter.has_due { @reporter == old @reporter }
   claim never allocates
 
-  event = @reporter.next() else return :repeat(try @repeater.next(@scanned_at))
-  if event is :press(key) {
-    @repeater.start(key, @scanned_at)
-    @typed_at = @scanned_at
-  }
-
+  event = @reporter.next(@scanned_at) else return :repeat(try @repeater.next(@scanned_at))
+  if event is :press(key) { @repeater.start(key, @scanned_at) }
   if event is :release(key) { @repeater.stop(key) }
   event
 }
@@ -547,9 +542,9 @@ pub fn Scanner.release_all(edit self) {
   claim every key: Key { timer(@debouncers, key) is none }
   claim identical(@seen, old @seen) and @next_scan == old @next_scan
   claim identical(@stuck, old @stuck) and @dozes == old @dozes
+  claim @last_press() == (old self).last_press()
 
-  if @reporter.has_press() { @typed_at = @scanned_at }
-  @reporter.release_all()
+  @reporter.release_all(@scanned_at)
   @debouncers.fill(Debouncer.new())
   @is_settling = true
   @is_releasing_all = proof_only(true)
@@ -574,9 +569,9 @@ pub fn Scanner.turn_off(edit self, key: Key) {
 
   claim if old @repeater.key != key { @repeater == old @repeater }
   claim @reporter.down == old @reporter.down and identical(@seen, old @seen)
-  claim @stuck.keys == old @stuck.keys
-    and every other: Key { @stuck.hold(other) == (old @stuck).hold(other) }
-  claim @next_scan == old @next_scan and @dozes == old @dozes and @typed_at == old @typed_at
+  claim identical(@stuck, old @stuck)
+  claim @next_scan == old @next_scan and @dozes == old @dozes
+  claim @reporter.pressed_at == old @reporter.pressed_at
 
   if @is_off(key) or not @seen.layout.has(key) { return }
   is_down = @is_down(key)
@@ -585,7 +580,6 @@ pub fn Scanner.turn_off(edit self, key: Key) {
   if is_down { return }
   @debouncers[key.row].stop(key.column)
   @reporter.drop(key)
-  if not @reporter.has_press() { @stuck.forget_presses_after(@typed_at) }
 }
 
 // Lets a key that's off type again. If it's held, it's debounced from the next scan and pressed,

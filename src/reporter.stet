@@ -13,6 +13,9 @@ pub type Reporter {
   // The keys that have changed, and whose events haven't been taken yet.
   pub readonly due: List<u64>,
   pub readonly has_due: Bool = false,
+
+  // What `last_press` returns while no press is waiting.
+  pub readonly pressed_at: Duration = 0s,
 }
   claim @due.size == @down.size <= max_lines
   claim @has_due == @due.any(keys => keys != 0)
@@ -76,8 +79,17 @@ pub fn Reporter.has_press(self) -> Bool {
   @has_due and @first_due(is_down: false) is not none
 }
 
+// When the scan began that found the latest press, given when the last scan did. The stuck time
+// runs from this. A press counts from when it's queued, and still counts once it has been taken, or
+// dropped by `release_all`. One that `drop` takes out, as its key is turned off, doesn't count.
+pub fn Reporter.last_press(self, scanned_at: Duration) -> Duration {
+  claim result == if (any key: Key { @will_press(key) }) { scanned_at } else { @pressed_at }
+
+  if @has_press() { scanned_at } else { @pressed_at }
+}
+
 // Queues a release for every key that's down, and drops the presses that haven't been taken.
-pub fn Reporter.release_all(edit self) {
+pub fn Reporter.release_all(edit self, scanned_at: Duration) {
   claim if @has_due {
     any key: Key { layout.includes(@down, key) }
   }
@@ -86,12 +98,13 @@ pub fn Reporter.release_all(edit self) {
     keys == 0 or layout.includes(@down, Key { row, column: masks.first(keys) })
   }
 
+  @pressed_at = @last_press(scanned_at)
   @due[..].copy_from(@down)
   @has_due = @due.any(keys => keys != 0)
 }
 
 // Releases come first, so that the caller never has more keys down than the user does.
-pub fn Reporter.next(edit self) -> Event? {
+pub fn Reporter.next(edit self, scanned_at: Duration) -> Event? {
   claim is_step(old @down, result, @down)
   claim (result is not none) == old @has_due
   claim if result is some(:press(key)) { (old self).will_press(key) }
@@ -112,6 +125,7 @@ pub fn Reporter.next(edit self) -> Event? {
 
   key = try @first_due(is_down: false)
   @flip(key)
+  @pressed_at = scanned_at
   :press(key)
 }
 

@@ -13,9 +13,6 @@ pub type StuckKeys {
   pub readonly keys: List<u64>,
   timers: List<HoldTimer>,
 
-  // When the last scan that found a press began.
-  pub readonly pressed_at: Duration = 0s,
-
   // Whether any key is stuck, or is being timed.
   pub readonly is_any_held: Bool = false,
 
@@ -54,6 +51,7 @@ pub spec fn StuckKeys.follows(
   off: [u64],
   scan: Span,
   debounce: Duration,
+  last_press: Duration,
   key: Key,
 ) -> Bool {
   limit = @limit else return not @has(key)
@@ -62,7 +60,7 @@ pub spec fn StuckKeys.follows(
     and (includes(down, key) or not seen.is_certain(key) or includes(off, key))
     and @hold(key).closed_at is some(since)
     and scan.start - since >= limit
-    and scan.start - @pressed_at >= limit
+    and scan.start - last_press >= limit
   is_followed(before.hold(key), is_closed, scan, debounce, @hold(key))
     and @has(key) == (is_overdue or (before.has(key) and @hold(key).closed_at is not none))
 }
@@ -82,7 +80,16 @@ pub fn StuckKeys.update(
   require @keys.size == seen.readings.size, reporter.down.size == @keys.size, off.size == @keys.size
   claim @limit == old @limit and @keys.size == old @keys.size and reporter.down == old reporter.down
   claim every key: Key {
-    @follows(old self, seen, reporter.down, off, scan, debounce, key)
+    @follows(
+      old self,
+      seen,
+      reporter.down,
+      off,
+      scan,
+      debounce,
+      (old reporter).last_press(scan.start),
+      key,
+    )
   }
 
   claim every key: Key {
@@ -91,10 +98,8 @@ pub fn StuckKeys.update(
         or (includes(reporter.down, key) and @has(key) and not (old self).has(key)))
   }
 
-  claim if @limit is not none {
-    @pressed_at == if (old reporter).has_press() { scan.start } else { old @pressed_at }
-  }
-
+  claim reporter.pressed_at == old reporter.pressed_at
+  claim reporter.has_press() == (old reporter).has_press()
   claim if @limit is not none and @alone_since is some(since) {
     (since == scan.start or (since == old @alone_since and not is_different))
       and @is_any_held
@@ -107,8 +112,7 @@ pub fn StuckKeys.update(
   limit = @limit else return false
 
   // A press in this very scan counts, or Shift could be released just ahead of its letter.
-  if reporter.has_press() { @pressed_at = scan.start }
-  is_typing = scan.start - @pressed_at < limit
+  is_typing = scan.start - reporter.last_press(scan.start) < limit
 
   var waiting: u64 = 0, any_held: u64 = 0
   for row in 0..@keys.size {
@@ -121,7 +125,16 @@ pub fn StuckKeys.update(
     invariant any_held != 0 or every done in 0..row { @keys[done] == 0 }
     invariant every key: Key {
       if key.row < row {
-        @follows(old self, seen, reporter.down, off, scan, debounce, key)
+        @follows(
+          old self,
+          seen,
+          reporter.down,
+          off,
+          scan,
+          debounce,
+          (old reporter).last_press(scan.start),
+          key,
+        )
           and reporter.is_due(key)
             == ((old reporter).is_due(key)
               or (includes(reporter.down, key) and @has(key) and not (old self).has(key)))
@@ -151,9 +164,6 @@ pub fn StuckKeys.update(
   @alone_since = if are_alone(@keys, seen) { since } else { none }
   waiting != 0
 }
-
-// Makes the stuck time run from an earlier press, since those that followed it have been dropped.
-pub fn StuckKeys.forget_presses_after(edit self, pressed_at: Duration) { @pressed_at = pressed_at }
 
 // Whether there are stuck keys, and the last scan read them all closed, and no others.
 fn are_alone(stuck: [u64], seen: Snapshot) -> Bool {
