@@ -8,13 +8,14 @@ must only panic explicitly
 
 import ./src/debounce { Debouncer, is_debounced }
 import ./src/detours
+import ./src/doze { Doze }
 import ./src/layout
 import ./src/masks
 import ./src/repeater { Repeater }
 import ./src/reporter { Reporter }
 import ./src/snapshot { Snapshot, pins_show }
 import ./src/stuck { StuckKeys }
-import ./src/times { Span }
+import ./src/times { Span, has_lasted }
 
 pub type Delay = times.Delay
 pub type Event = reporter.Event
@@ -77,14 +78,15 @@ pub type Scanner {
   seen: Snapshot,
   debouncers: List<Debouncer>,
   stuck: StuckKeys,
+  reporter: Reporter,
+  repeater: Repeater,
+  doze: Doze,
 
   // For each row, the columns whose keys are turned off.
   off: List<u64>,
 
-  // Whether any key is being debounced, is on its way to being stuck, or is stuck.
-  is_settling: Bool = false,
-  reporter: Reporter,
-  repeater: Repeater,
+  // Whether the next scan has to go through the keys, even if it reads just what the last one did.
+  must_revisit: Bool = false,
 
   // When the last scan began, and when the next is due.
   scanned_at: Duration = 0s,
@@ -92,9 +94,6 @@ pub type Scanner {
 
   // If the last scan found every switch open, when the first in that run of scans began.
   quiet_since: Duration? = none,
-
-  // Whether the next scan is just a look at the stuck keys' rows, and at the rest together.
-  dozes: Bool = false,
 
   // Whether `release_all` has been called since the last scan.
   is_releasing_all: ProofOnly<Bool> = proof_only(false),
@@ -149,16 +148,16 @@ pub type Scanner {
   }
 
   // With a stuck time, each key that reads closed is followed in every scan.
-  claim if @stuck.is_any_held { @is_settling }
+  claim if @stuck.is_any_held { @must_revisit }
   claim @stuck.limit is none
     or @stuck.is_any_held
     or every key: Key { not @seen.is_closed_key(key) }
 
   // It only dozes while no key is down, and the keys that read closed are just the stuck ones.
-  claim if @dozes {
+  claim if @doze.is_on {
     @timing.stuck_after is not none
       and @timing.sleep_after is not none
-      and @is_settling
+      and @must_revisit
       and @stuck.keys.any(keys => keys != 0)
       and not @reporter.has_due
       and every key: Key {
@@ -166,11 +165,11 @@ pub type Scanner {
       }
   }
 
-  claim if @is_releasing_all { @is_settling }
+  claim if @is_releasing_all { @must_revisit }
   claim if @seen.is_any_closed { @quiet_since is none }
 
   // No change is overlooked. Unless some key is being timed, every change has been queued.
-  claim @is_settling or every key: Key {
+  claim @must_revisit or every key: Key {
     timer(@debouncers, key) is none
       and if has_changed(@seen, @reporter.down, @stuck.keys, @off, key) { @reporter.is_due(key) }
   }
@@ -184,8 +183,9 @@ pub type Scanner {
   // No row is driven between looks. A call that leaves the scanner dozing ends with every row
   // floating, unless it was dozing already and the call drove none.
   claim every pub method {
-    if @dozes {
-      (last Grid.drive(rows) returned _ and rows == 0) or (old @dozes and Grid.drive never called)
+    if @doze.is_on {
+      (last Grid.drive(rows) returned _ and rows == 0)
+        or (old @doze.is_on and Grid.drive never called)
     }
   }
 
@@ -224,6 +224,7 @@ pub fn Scanner.new(layout: Layout, timing: Timing = Timing {}) -> Scanner {
     off: List.filled(rows, u64(0)),
     reporter: Reporter.new(rows),
     repeater: Repeater.new(timing.repeat),
+    doze: Doze.new(),
   }
 }
 
@@ -445,49 +446,46 @@ pub inline fn Scanner.scan(edit self) uses Grid {
   claim @reporter.pressed_at == old @reporter.pressed_at
 
   // A scan that changes any reading is followed at the full rate.
-  claim if @dozes { @seen.readings == old @seen.readings }
+  claim if @doze.is_on { @seen.readings == old @seen.readings }
 
   claim if not old @reporter.has_due {
     Grid.now.calls[0].result == @scanned_at
       and @next_scan
         == @scanned_at
-          + if @dozes { max(@timing.scan_every, @timing.doze_every) } else { @timing.scan_every }
+          + if @doze.is_on {
+            max(@timing.scan_every, @timing.doze_every)
+          } else {
+            @timing.scan_every
+          }
       and not @is_releasing_all
   }
 
   // The scan's start is from before its first read, and a timer starts from after its last.
   claim before Grid.read() { Grid.now.calls.size == 1 }
-  claim if not old @reporter.has_due and @is_settling { Grid.now.calls.size == 2 }
+  claim if not old @reporter.has_due and @must_revisit { Grid.now.calls.size == 2 }
 
   if @reporter.has_due { return }
   @is_releasing_all = proof_only(false)
   start = Grid.now()
   @scanned_at = start
-  @next_scan = start + @timing.scan_every
-
-  // Most scans find what the last one did, and have nothing more to do.
-  is_different = @seen.refresh(is_look: @dozes)
+  is_different = @seen.refresh(is_look: @doze.is_on)
   @quiet_since = if @seen.is_any_closed { none } else { some(@quiet_since else start) }
-  if is_different or @is_settling {
-    span = Span { start, end: Grid.now() }
-    @is_settling =
-      settle(@seen, @stuck.keys, @off, edit @debouncers, edit @reporter, span, @timing.debounce)
-    if @stuck.limit is not none {
-      is_timing = @stuck.update(@seen, is_different, @off, edit @reporter, span, @timing.debounce)
 
-      // Whatever the sleep time is, a change is always followed by a scan at the full rate.
-      is_busy = is_different or is_timing or @is_settling or @reporter.has_due
-      @dozes = not is_busy and has_lasted(@stuck.alone_since, @timing.sleep_after, start)
-      if @dozes {
-        @next_scan = start + max(@timing.doze_every, @timing.scan_every)
-
-        // A row that was left driven would draw current through its stuck keys.
-        Grid.drive(0)
-      }
-
-      if @stuck.is_any_held { @is_settling = true }
-    }
+  // Most scans find what the last one did, and have no key to attend to.
+  if is_different or @must_revisit {
+    (span, debounce) = (Span { start, end: Grid.now() }, @timing.debounce)
+    is_debouncing =
+      settle(@seen, @stuck.keys, @off, edit @debouncers, edit @reporter, span, debounce)
+    is_timing_holds = @stuck.update(@seen, @off, edit @reporter, span, debounce)
+    is_busy = is_debouncing or is_timing_holds or @reporter.has_due
+    @doze.update(@stuck.are_alone(@seen), is_different, is_busy, @timing.sleep_after, start)
+    @must_revisit = is_debouncing or @stuck.is_any_held
   }
+
+  @next_scan = start + scan_interval(@timing, @doze.is_on)
+
+  // A row that was left driven would draw current through its stuck keys.
+  if @doze.is_on { Grid.drive(0) }
 
   // A key that's in a loop reads closed even after it's let go, so doubt starts its delay again.
   if @repeater.key is some(key) and not @seen.is_certain(key) { @repeater.start(key, start) }
@@ -512,7 +510,7 @@ pub inline fn Scanner.next_event(edit self) -> Event? {
   // A key that's off types nothing.
   claim if result is some(:press(key) | :repeat(key)) { not @is_off(key) }
 
-  claim identical(@stuck, old @stuck) and @dozes == old @dozes
+  claim identical(@stuck, old @stuck) and @doze.is_on == old @doze.is_on
   claim @last_press() == (old self).last_press()
   claim @reporter.pressed_at
     == if result is some(:press(_)) { @scanned_at } else { old @reporter.pressed_at }
@@ -541,12 +539,12 @@ pub fn Scanner.release_all(edit self) {
   claim @reporter.down == old @reporter.down and @reporter.due == @reporter.down
   claim every key: Key { timer(@debouncers, key) is none }
   claim identical(@seen, old @seen) and @next_scan == old @next_scan
-  claim identical(@stuck, old @stuck) and @dozes == old @dozes
+  claim identical(@stuck, old @stuck) and @doze.is_on == old @doze.is_on
   claim @last_press() == (old self).last_press()
 
   @reporter.release_all(@scanned_at)
   @debouncers.fill(Debouncer.new())
-  @is_settling = true
+  @must_revisit = true
   @is_releasing_all = proof_only(true)
 }
 
@@ -570,7 +568,7 @@ pub fn Scanner.turn_off(edit self, key: Key) {
   claim if old @repeater.key != key { @repeater == old @repeater }
   claim @reporter.down == old @reporter.down and identical(@seen, old @seen)
   claim identical(@stuck, old @stuck)
-  claim @next_scan == old @next_scan and @dozes == old @dozes
+  claim @next_scan == old @next_scan and @doze.is_on == old @doze.is_on
   claim @reporter.pressed_at == old @reporter.pressed_at
 
   if @is_off(key) or not @seen.layout.has(key) { return }
@@ -598,7 +596,7 @@ pub fn Scanner.turn_on(edit self, key: Key) {
 
   claim @reporter == old @reporter and @debouncers == old @debouncers
   claim identical(@seen, old @seen) and identical(@stuck, old @stuck)
-  claim @next_scan == old @next_scan and @dozes == old @dozes
+  claim @next_scan == old @next_scan and @doze.is_on == old @doze.is_on
   claim if old @repeater.suspended == key {
     @repeater.key == key and @repeater.starts_at(@scanned_at)
   } else {
@@ -609,7 +607,7 @@ pub fn Scanner.turn_on(edit self, key: Key) {
   @off[key.row] &= ~masks.only(key.column)
 
   // The next scan has to look at a held key, even if no reading changes.
-  if @seen.is_certain(key) { @is_settling = true }
+  if @seen.is_certain(key) { @must_revisit = true }
   @repeater.resume(key, @scanned_at)
 }
 
@@ -645,15 +643,15 @@ pub fn Scanner.is_idle(self) -> Bool {
   }
 
   has_lasted(@quiet_since, @timing.sleep_after, @scanned_at)
-    and not (@is_settling or @reporter.has_due)
+    and not (@must_revisit or @reporter.has_due)
 }
 
 // Whether only stuck keys have been closed for long enough that the scans have slowed down. A
 // scanner that's dozing isn't idle.
-pub fn Scanner.is_dozing(self) -> Bool { @dozes }
+pub fn Scanner.is_dozing(self) -> Bool { @doze.is_on }
 
-fn has_lasted(since: Duration?, time: Delay?, now: Duration) -> Bool {
-  time is some(needed) and since is some(start) and now - start >= needed
+fn scan_interval(timing: Timing, is_dozing: Bool) -> Duration {
+  if is_dozing { max(timing.doze_every, timing.scan_every) } else { timing.scan_every }
 }
 
 // The order matters. With the rows driven, a key that closes after `arm` makes an edge, and one

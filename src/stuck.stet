@@ -15,9 +15,6 @@ pub type StuckKeys {
 
   // Whether any key is stuck, or is being timed.
   pub readonly is_any_held: Bool = false,
-
-  // If the last scan found just the stuck keys closed, when the first in that run of scans began.
-  pub readonly alone_since: Duration? = none,
 }
   claim @timers.size == if @limit is none { 0 } else { @keys.size }
   claim every key: Key {
@@ -71,7 +68,6 @@ pub spec fn StuckKeys.follows(
 pub fn StuckKeys.update(
   edit self,
   seen: Snapshot,
-  is_different: Bool,
   off: [u64],
   edit reporter: Reporter,
   scan: Span,
@@ -100,13 +96,6 @@ pub fn StuckKeys.update(
 
   claim reporter.pressed_at == old reporter.pressed_at
   claim reporter.has_press() == (old reporter).has_press()
-  claim if @limit is not none and @alone_since is some(since) {
-    (since == scan.start or (since == old @alone_since and not is_different))
-      and @is_any_held
-      and @keys.any(keys => keys != 0)
-      and every key: Key { @has(key) == seen.is_closed_key(key) }
-  }
-
   claim never allocates
 
   limit = @limit else return false
@@ -160,21 +149,20 @@ pub fn StuckKeys.update(
   }
 
   @is_any_held = any_held != 0
-  since = if is_different { scan.start } else { @alone_since else scan.start }
-  @alone_since = if are_alone(@keys, seen) { since } else { none }
   waiting != 0
 }
 
 // Whether there are stuck keys, and the last scan read them all closed, and no others.
-fn are_alone(stuck: [u64], seen: Snapshot) -> Bool {
-  require stuck.size == seen.readings.size
+pub fn StuckKeys.are_alone(self, seen: Snapshot) -> Bool {
+  require @keys.size == seen.readings.size
   claim if result {
-    stuck.any(keys => keys != 0)
-      and every key: Key { includes(stuck, key) == seen.is_closed_key(key) }
+    @is_any_held
+      and @keys.any(keys => keys != 0)
+      and every key: Key { @has(key) == seen.is_closed_key(key) }
   }
 
-  if not seen.is_any_closed { return false }
-  for row, keys in stuck {
+  if not (@is_any_held and seen.is_any_closed) { return false }
+  for row, keys in @keys {
     // Stuck keys can make an empty crossing read closed, but only in their own rows.
     crossings = if keys == 0 { u64.max_value() } else { seen.layout.switches[row] }
     if (seen.readings[row] & crossings) != keys { return false }
