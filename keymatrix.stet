@@ -471,24 +471,29 @@ pub inline fn Scanner.scan(edit self) uses Grid {
   is_different = @seen.refresh(is_look: @doze.is_on)
   @quiet_since = if @seen.is_any_closed { none } else { some(@quiet_since else start) }
 
-  // Most scans find what the last one did, and have no key to attend to.
-  if is_different or @must_revisit {
-    (span, debounce) = (Span { start, end: Grid.now() }, @timing.debounce)
-    is_debouncing =
-      settle(@seen, @stuck.keys, @off, edit @debouncers, edit @reporter, span, debounce)
-    is_timing_holds = @stuck.update(@seen, @off, edit @reporter, span, debounce)
-    is_busy = is_debouncing or is_timing_holds or @reporter.has_due
-    @doze.update(@stuck.are_alone(@seen), is_different, is_busy, @timing.sleep_after, start)
-    @must_revisit = is_debouncing or @stuck.is_any_held
-  }
-
-  @next_scan = start + scan_interval(@timing, @doze.is_on)
-
-  // A row that was left driven would draw current through its stuck keys.
-  if @doze.is_on { Grid.drive(0) }
-
   // A key that's in a loop reads closed even after it's let go, so doubt starts its delay again.
   if @repeater.key is some(key) and not @seen.is_certain(key) { @repeater.start(key, start) }
+
+  // Most scans find what the last one did, and have no key to attend to.
+  if not (is_different or @must_revisit) {
+    @next_scan = start + @timing.scan_every
+    return
+  }
+
+  span = Span { start, end: Grid.now() }
+  is_debouncing =
+    settle(@seen, @stuck.keys, @off, edit @debouncers, edit @reporter, span, @timing.debounce)
+  if @stuck.limit is not none {
+    is_timing_holds = @stuck.update(@seen, @off, edit @reporter, span, @timing.debounce)
+    is_busy = is_debouncing or is_timing_holds or @reporter.has_due
+    @doze.update(@stuck.are_alone(@seen), is_different, is_busy, @timing.sleep_after, start)
+
+    // A row that was left driven would draw current through its stuck keys.
+    if @doze.is_on { Grid.drive(0) }
+  }
+
+  @must_revisit = is_debouncing or @stuck.is_any_held
+  @next_scan = start + scan_interval(@timing, @doze.is_on)
 }
 
 // Takes one of the events that the last scan found. It doesn't touch the grid.

@@ -12,6 +12,7 @@ pub type HoldTimer {
   since: [Duration; max_lines] = [0s; max_lines],
   openings: Debouncer,
 }
+  claim (@openings.waiting & ~@held) == 0
 
 // One key's timers: when it first read closed, and if it reads open now, when that began.
 pub spec data Hold { closed_at: Duration?, opened_at: Duration? }

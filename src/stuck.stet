@@ -131,7 +131,9 @@ pub fn StuckKeys.update(
       }
     }
 
+    // Most rows have no key to time.
     closed = seen.readings[row] & seen.layout.switches[row]
+    if (closed | @timers[row].held | @keys[row]) == 0 { continue }
     @timers[row].follow(closed, scan, debounce)
     held = @timers[row].held
     @keys[row] &= held
