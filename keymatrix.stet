@@ -98,15 +98,51 @@ pub type Scanner {
   // Whether `release_all` has been called since the last scan.
   is_releasing_all: ProofOnly<Bool> = proof_only(false),
 }
+  // Sizes and settings. Each list has an entry for each row.
   claim @debouncers.size == @seen.readings.size and @reporter.down.size == @seen.readings.size
   claim @stuck.keys.size == @seen.readings.size and @stuck.limit == @timing.stuck_after
   claim @off.size == @seen.readings.size
+  claim every pub method { @timing == old @timing and @seen.layout == old @seen.layout }
+
+  // Presses and releases. Only a real key is ever down, and only a certain one is waiting to be
+  // pressed. Apart from `release_all`, only one that reads open or is stuck is waiting to be
+  // released.
+  claim every key: Key {
+    if layout.includes(@reporter.down, key) { @seen.layout.has(key) }
+  }
+
+  claim every key: Key {
+    if @reporter.will_press(key) { @seen.is_certain(key) }
+  }
+
+  claim every key: Key {
+    if @reporter.will_release(key) {
+      not @seen.reads_closed(key) or @is_releasing_all or @stuck.has(key)
+    }
+  }
+
+  // Debouncing. A key whose event is queued isn't being timed. No change is overlooked: unless the
+  // next scan will go through the keys, every change has been queued.
+  claim every key: Key {
+    if @reporter.is_due(key) { timer(@debouncers, key) is none }
+  }
+
+  claim if @is_releasing_all { @must_revisit }
+  claim @must_revisit or every key: Key {
+    timer(@debouncers, key) is none
+      and if has_changed(@seen, @reporter.down, @stuck.keys, @off, key) { @reporter.is_due(key) }
+  }
+
+  // Repeats. The key that repeats is down and on, and isn't due to repeat while it's in doubt. Only
+  // a key that's down and off has its repeats suspended.
   claim if @repeater.key is some(key) { layout.includes(@reporter.down, key) }
-
-  claim if @repeater.suspended is some(key) { layout.includes(@reporter.down, key) }
-
-  // A key that's off has no press or repeat coming, and is only timed toward a release.
   claim if @repeater.key is some(key) { not layout.includes(@off, key) }
+  claim if @repeater.key is some(key) { @seen.is_certain(key) or @repeater.starts_at(@scanned_at) }
+  claim if @repeater.suspended is some(key) { layout.includes(@reporter.down, key) }
+  claim if @repeater.suspended is some(key) { layout.includes(@off, key) }
+
+  // Keys that are off. Such a key has no press coming, and is only timed toward a release.
+  claim every pub method except [turn_off, turn_on] { @off == old @off }
   claim every key: Key {
     if layout.includes(@off, key) {
       @seen.layout.has(key)
@@ -115,45 +151,22 @@ pub type Scanner {
     }
   }
 
-  // A key whose event is queued isn't being timed.
-  claim every key: Key {
-    if @reporter.is_due(key) { timer(@debouncers, key) is none }
-  }
-
-  // Only a key that's off has its repeats suspended.
-  claim if @repeater.suspended is some(key) { layout.includes(@off, key) }
-
-  // Only a certain key is ever waiting to be pressed.
-  claim every key: Key {
-    if @reporter.will_press(key) { @seen.is_certain(key) }
-  }
-
-  // Apart from `release_all`, only a key that reads open or is stuck is ever waiting to be
-  // released.
-  claim every key: Key {
-    if @reporter.will_release(key) {
-      not @seen.reads_closed(key) or @is_releasing_all or @stuck.has(key)
-    }
-  }
-
-  // A stuck key is owed its release if it's still down, and otherwise nothing.
+  // Stuck keys. Such a key is owed its release if it's still down, and otherwise nothing. With a
+  // stuck time, each key that reads closed is followed in every scan.
   claim every key: Key {
     if @stuck.has(key) {
       @reporter.is_due(key) == layout.includes(@reporter.down, key)
     }
   }
 
-  claim every key: Key {
-    if layout.includes(@reporter.down, key) { @seen.layout.has(key) }
-  }
-
-  // With a stuck time, each key that reads closed is followed in every scan.
   claim if @stuck.is_any_held { @must_revisit }
   claim @stuck.limit is none
     or @stuck.is_any_held
     or every key: Key { not @seen.is_closed_key(key) }
 
-  // It only dozes while no key is down, and the keys that read closed are just the stuck ones.
+  // Sleeping and dozing. No time counts toward a sleep while anything reads closed. It only dozes
+  // while no key is down, and the keys that read closed are just the stuck ones.
+  claim if @seen.is_any_closed { @quiet_since is none }
   claim if @doze.is_on {
     @timing.stuck_after is not none
       and @timing.sleep_after is not none
@@ -164,21 +177,6 @@ pub type Scanner {
         not layout.includes(@reporter.down, key) and @stuck.has(key) == @seen.is_closed_key(key)
       }
   }
-
-  claim if @is_releasing_all { @must_revisit }
-  claim if @seen.is_any_closed { @quiet_since is none }
-
-  // No change is overlooked. Unless some key is being timed, every change has been queued.
-  claim @must_revisit or every key: Key {
-    timer(@debouncers, key) is none
-      and if has_changed(@seen, @reporter.down, @stuck.keys, @off, key) { @reporter.is_due(key) }
-  }
-
-  // A key that's in doubt isn't due to repeat.
-  claim if @repeater.key is some(key) { @seen.is_certain(key) or @repeater.starts_at(@scanned_at) }
-
-  claim every pub method { @timing == old @timing and @seen.layout == old @seen.layout }
-  claim every pub method except [turn_off, turn_on] { @off == old @off }
 
   // No row is driven between looks. A call that leaves the scanner dozing ends with every row
   // floating, unless it was dozing already and the call drove none.
