@@ -13,6 +13,7 @@ import ./src/layout
 import ./src/masks
 import ./src/repeater { Repeater }
 import ./src/reporter { Reporter }
+import ./src/settling { has_changed, settle, timer }
 import ./src/snapshot { Snapshot, pins_show }
 import ./src/stuck { StuckKeys }
 import ./src/times { Span, has_lasted }
@@ -186,17 +187,6 @@ pub type Scanner {
         or (old @doze.is_on and Grid.drive never called)
     }
   }
-
-// Whether the last scan disagrees with what the caller has been told: a key that's up is certain
-// and isn't stuck or off, or one that's down reads open.
-spec fn has_changed(seen: Snapshot, down: [u64], stuck_keys: [u64], off: [u64], key: Key) -> Bool {
-  if layout.includes(down, key) { return not seen.reads_closed(key) }
-  seen.is_certain(key) and not (layout.includes(stuck_keys, key) or layout.includes(off, key))
-}
-
-spec fn timer(debouncers: [Debouncer], key: Key) -> Duration? {
-  if key.row < debouncers.size { debouncers[key.row].timer(key.column) } else { none }
-}
 
 // Whether a key's press or release is still queued, or is the event that was just taken.
 spec fn is_kept(reporter: Reporter, taken: Event?, key: Key) -> Bool {
@@ -666,69 +656,4 @@ fn sleep(map: Layout) fails NoAnswer {
   is_woken = is_key_held or Grid.wait_for_interrupt() is :woken
   Grid.disarm()
   if not is_woken { fail NoAnswer {} }
-}
-
-// Queues the changes that have lasted for `delay`, and returns whether any others are being timed.
-fn settle(
-  seen: Snapshot,
-  stuck_keys: [u64],
-  off: [u64],
-  edit debouncers: [Debouncer],
-  edit reporter: Reporter,
-  scan: Span,
-  delay: Duration,
-) -> Bool {
-  require debouncers.size == seen.readings.size, reporter.down.size == debouncers.size
-  require stuck_keys.size == debouncers.size, off.size == debouncers.size
-  proved require not reporter.has_due
-  claim reporter.down == old reporter.down
-  claim every key: Key {
-    is_debounced(
-      timer(old debouncers, key),
-      has_changed(seen, reporter.down, stuck_keys, off, key),
-      scan,
-      delay,
-      reporter.is_due(key),
-      timer(debouncers, key),
-    )
-  }
-
-  claim result or every key: Key { timer(debouncers, key) is none }
-  claim never allocates
-
-  var waiting: u64 = 0
-  for row in 0..debouncers.size {
-    invariant every later in row..debouncers.size {
-      debouncers[later] == (old debouncers)[later] and reporter.due[later] == 0
-    }
-
-    invariant every key: Key {
-      if key.row < row {
-        is_debounced(
-          timer(old debouncers, key),
-          has_changed(seen, reporter.down, stuck_keys, off, key),
-          scan,
-          delay,
-          reporter.is_due(key),
-          timer(debouncers, key),
-        )
-      }
-    }
-
-    invariant waiting != 0 or every done in 0..row { debouncers[done].waiting == 0 }
-
-    // Most rows read just as the caller has been told.
-    down = reporter.down[row]
-    if ((seen.readings[row] ^ down) | debouncers[row].waiting) == 0 { continue }
-
-    // What's debounced is being certain, and not just reading closed. Otherwise a ghost would get
-    // through in any one scan that missed its loop.
-    closing = seen.certain[row] & ~down & ~stuck_keys[row] & ~off[row]
-    changed = closing | (down & ~seen.readings[row])
-    if (changed | debouncers[row].waiting) == 0 { continue }
-    reporter.queue(row, debouncers[row].settle(changed, scan, delay))
-    waiting |= debouncers[row].waiting
-  }
-
-  waiting != 0
 }
