@@ -1,19 +1,22 @@
 // A scanner for a keyboard whose switches are wired in rows and columns, with no diodes.
 //
-// Provide the Grid port, make a Scanner, and call `poll` in a loop.
+// Provide the Grid port, make a Scanner, and call `poll` in a loop. The terms that the claims share
+// are defined in src/terms.stet.
 
 pub module
 
 must only panic explicitly
 
-import ./src/debounce { Debouncer, is_debounced }
+part src/terms
+
+import ./src/debounce { Debouncer }
 import ./src/detours
 import ./src/doze { Doze }
 import ./src/layout
 import ./src/masks
 import ./src/repeater { Repeater }
 import ./src/reporter { Reporter }
-import ./src/settling { has_changed, settle, timer }
+import ./src/settling { Settling, has_changed, settle, timer }
 import ./src/snapshot { Snapshot, pins_show }
 import ./src/stuck { StuckKeys }
 import ./src/times { Span, has_lasted }
@@ -188,13 +191,6 @@ pub type Scanner {
     }
   }
 
-// Whether a key's press or release is still queued, or is the event that was just taken.
-spec fn is_kept(reporter: Reporter, taken: Event?, key: Key) -> Bool {
-  reporter.is_due(key) or taken == :press(key) or taken == :release(key)
-}
-
-spec fn Scanner.last_press(self) -> Duration { @reporter.last_press(@scanned_at) }
-
 pub fn Scanner.new(layout: Layout, timing: Timing = Timing {}) -> Scanner {
   claim every key: Key {
     not (result.is_down(key) or result.is_stuck(key)) and timer(result.debouncers, key) is none
@@ -219,22 +215,7 @@ pub fn Scanner.new(layout: Layout, timing: Timing = Timing {}) -> Scanner {
 // Returns the next event. If there isn't one ready, it waits and scans once, and returns none if
 // that finds nothing new. It fails if the wait is canceled or breaks, and can be called again.
 pub fn Scanner.poll(edit self) -> Event? fails NoAnswer uses Grid {
-  claim reporter.is_step(old @reporter.down, if succeeds { result } else { none }, @reporter.down)
-  claim if succeeds and result is some(:press(key) | :repeat(key)) {
-    detours.is_beyond_doubt(@seen.layout.switches, @seen.readings, key)
-  }
-
-  claim if succeeds and result is some(:release(key)) {
-    not @seen.reads_closed(key) or old @is_releasing_all or @is_stuck(key)
-  }
-
-  // A stuck key types nothing.
-  claim if succeeds and result is some(:press(key) | :repeat(key) | :release(key)) {
-    not (old self).is_stuck(key)
-  }
-
-  // Nor does a key that's off.
-  claim if succeeds and result is some(:press(key) | :repeat(key)) { not @is_off(key) }
+  claim @may_give(old self, if succeeds { result } else { none })
 
   // It only reaches the grid by a wait and then one scan, so their claims cover all that it does.
   claim never uses Grid except [Scanner.wait, Scanner.scan]
@@ -259,57 +240,19 @@ pub fn Scanner.poll(edit self) -> Event? fails NoAnswer uses Grid {
   // its debounce time, and only fails if its wait does.
   claim fails == (Scanner.wait failed _)
   claim if old @reporter.has_due { succeeds and result is some(:press(_) | :release(_)) }
-  claim if succeeds and result is none {
-    Grid.read called and every key: Key {
-      if has_changed(@seen, @reporter.down, @stuck.keys, @off, key) {
-        match timer(old @debouncers, key) {
-          some(since) => timer(@debouncers, key) == since and @scanned_at - since < @timing.debounce
-          none => timer(@debouncers, key) is not none
-        }
-      }
-    }
-  }
+  claim if succeeds and result is none { Grid.read called and @is_still_debouncing(old self) }
 
-  // Each press or release that was waiting, or that its scan settles, is returned or stays queued.
-  claim if succeeds and Grid.read never called {
-    every key: Key {
-      (old @reporter).is_due(key) == is_kept(@reporter, result, key)
-    }
+  // Without a scan, no waiting event is lost, and no key becomes stuck or is freed.
+  claim if succeeds and Grid.read never called { @keeps_events(old self, result) }
+  claim if Grid.read never called { @keeps_stuck_keys(old self) }
+
+  // With one, the keys are debounced, become stuck and are freed as in `scan`.
+  claim if succeeds {
+    Grid.read never called or (last Grid.now returned end and @has_debounced(old self, end, result))
   }
 
   claim if succeeds {
-    Grid.read never called
-      or (last Grid.now returned end and every key: Key {
-        is_debounced(
-          timer(old @debouncers, key),
-          has_changed(@seen, old @reporter.down, @stuck.keys, @off, key),
-          Span { start: @scanned_at, end },
-          @timing.debounce,
-          is_kept(@reporter, result, key) and not @stuck.has(key),
-          timer(@debouncers, key),
-        )
-      })
-  }
-
-  // Only its scan makes a key stuck or frees it.
-  claim if Grid.read never called {
-    identical(@stuck, old @stuck) and @last_press() == (old self).last_press()
-  }
-
-  claim if succeeds {
-    Grid.read never called
-      or (last Grid.now returned end and every key: Key {
-        @stuck.follows(
-          old @stuck,
-          @seen,
-          old @reporter.down,
-          @off,
-          Span { start: @scanned_at, end },
-          @timing.debounce,
-          @last_press(),
-          key,
-        )
-      })
+    Grid.read never called or (last Grid.now returned end and @has_timed_holds(old self, end))
   }
 
   if @next_event() is some(event) { return event }
@@ -392,60 +335,24 @@ pub inline fn Scanner.scan(edit self) uses Grid {
     snapshot.still_pins_are_read_right(@seen, closed, Grid.drive.calls, Grid.read.calls)
   }
 
-  // Stuck keys apart, an event is queued for just those whose change has lasted for the debounce
-  // time.
+  // The keys are debounced, so if it queues nothing, every change is still inside its time.
   claim if not old @reporter.has_due {
-    last Grid.now returned end and every key: Key {
-      is_debounced(
-        timer(old @debouncers, key),
-        has_changed(@seen, @reporter.down, @stuck.keys, @off, key),
-        Span { start: @scanned_at, end },
-        @timing.debounce,
-        @reporter.is_due(key) and not @stuck.has(key),
-        timer(@debouncers, key),
-      )
-    }
+    last Grid.now returned end and @has_debounced(old self, end, taken: none)
   }
 
-  // So if it queues nothing, every change is still inside its debounce time.
-  claim @reporter.has_due or every key: Key {
-    if has_changed(@seen, @reporter.down, @stuck.keys, @off, key)
-        and timer(old @debouncers, key) is some(since) {
-      timer(@debouncers, key) == since and @scanned_at - since < @timing.debounce
-    }
-  }
+  claim @reporter.has_due or @is_still_debouncing(old self)
 
   // Keys become stuck and are freed by the rule, and each press starts the stuck time again.
   claim if not old @reporter.has_due {
-    last Grid.now returned end and every key: Key {
-      @stuck.follows(
-        old @stuck,
-        @seen,
-        @reporter.down,
-        @off,
-        Span { start: @scanned_at, end },
-        @timing.debounce,
-        @last_press(),
-        key,
-      )
-    }
+    last Grid.now returned end and @has_timed_holds(old self, end)
   }
 
   claim @reporter.pressed_at == old @reporter.pressed_at
 
   // A scan that changes any reading is followed at the full rate.
   claim if @doze.is_on { @seen.readings == old @seen.readings }
-
   claim if not old @reporter.has_due {
-    Grid.now.calls[0].result == @scanned_at
-      and @next_scan
-        == @scanned_at
-          + if @doze.is_on {
-            max(@timing.scan_every, @timing.doze_every)
-          } else {
-            @timing.scan_every
-          }
-      and not @is_releasing_all
+    Grid.now.calls[0].result == @scanned_at and @is_paced() and not @is_releasing_all
   }
 
   // The scan's start is from before its first read, and a timer starts from after its last.
@@ -486,34 +393,14 @@ pub inline fn Scanner.scan(edit self) uses Grid {
 
 // Takes one of the events that the last scan found. It doesn't touch the grid.
 pub inline fn Scanner.next_event(edit self) -> Event? {
-  claim reporter.is_step(old @reporter.down, result, @reporter.down)
-  claim if result is some(:press(key) | :repeat(key)) {
-    detours.is_beyond_doubt(@seen.layout.switches, @seen.readings, key)
-  }
-
-  claim if result is some(:release(key)) {
-    not @seen.reads_closed(key) or @is_releasing_all or @is_stuck(key)
-  }
-
-  // A stuck key types nothing, and is stuck by the time that its release arrives.
-  claim if result is some(:press(key) | :repeat(key) | :release(key)) {
-    not (old self).is_stuck(key)
-  }
-
-  // A key that's off types nothing.
-  claim if result is some(:press(key) | :repeat(key)) { not @is_off(key) }
-
-  claim identical(@stuck, old @stuck) and @doze.is_on == old @doze.is_on
-  claim @last_press() == (old self).last_press()
+  claim @may_give(old self, result)
+  claim if old @reporter.has_due { result is some(:press(_) | :release(_)) }
   claim @reporter.pressed_at
     == if result is some(:press(_)) { @scanned_at } else { old @reporter.pressed_at }
-  claim if old @reporter.has_due { result is some(:press(_) | :release(_)) }
 
   // Nothing that's queued is lost, and no timer is disturbed.
-  claim every key: Key {
-    (old @reporter).is_due(key) == is_kept(@reporter, result, key)
-  }
-
+  claim @keeps_events(old self, result)
+  claim @keeps_stuck_keys(old self) and @doze.is_on == old @doze.is_on
   claim @debouncers == old @debouncers and identical(@seen, old @seen)
   claim @scanned_at == old @scanned_at and @next_scan == old @next_scan
   claim @is_releasing_all == old @is_releasing_all
@@ -532,8 +419,7 @@ pub fn Scanner.release_all(edit self) {
   claim @reporter.down == old @reporter.down and @reporter.due == @reporter.down
   claim every key: Key { timer(@debouncers, key) is none }
   claim identical(@seen, old @seen) and @next_scan == old @next_scan
-  claim identical(@stuck, old @stuck) and @doze.is_on == old @doze.is_on
-  claim @last_press() == (old self).last_press()
+  claim @keeps_stuck_keys(old self) and @doze.is_on == old @doze.is_on
 
   @reporter.release_all(@scanned_at)
   @debouncers.fill(Debouncer.new())

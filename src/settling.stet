@@ -22,6 +22,24 @@ pub spec fn timer(debouncers: [Debouncer], key: Key) -> Duration? {
   if key.row < debouncers.size { debouncers[key.row].timer(key.column) } else { none }
 }
 
+// All that decides which keys a scan settles: what it saw, and how the keys stood before it.
+pub spec data Settling {
+  seen: Snapshot,
+  down: List<u64>,
+  stuck_keys: List<u64>,
+  off: List<u64>,
+  debouncers: List<Debouncer>,
+  scan: Span,
+  delay: Duration,
+}
+
+// Whether the scan debounced this key's change, given whether it queued the key's event, and the
+// timers that it left.
+pub spec fn Settling.debounces(self, key: Key, is_queued: Bool, after: [Debouncer]) -> Bool {
+  is_changed = has_changed(@seen, @down, @stuck_keys, @off, key)
+  is_debounced(timer(@debouncers, key), is_changed, @scan, @delay, is_queued, timer(after, key))
+}
+
 // Queues the changes that have lasted for `delay`, and returns whether any others are being timed.
 pub fn settle(
   seen: Snapshot,
@@ -35,18 +53,18 @@ pub fn settle(
   require debouncers.size == seen.readings.size, reporter.down.size == debouncers.size
   require stuck_keys.size == debouncers.size, off.size == debouncers.size
   proved require not reporter.has_due
-  claim reporter.down == old reporter.down
-  claim every key: Key {
-    is_debounced(
-      timer(old debouncers, key),
-      has_changed(seen, reporter.down, stuck_keys, off, key),
-      scan,
-      delay,
-      reporter.is_due(key),
-      timer(debouncers, key),
-    )
+  spec settling = Settling {
+    seen,
+    down: old reporter.down,
+    stuck_keys,
+    off,
+    debouncers: old debouncers,
+    scan,
+    delay,
   }
 
+  claim reporter.down == old reporter.down
+  claim every key: Key { settling.debounces(key, reporter.is_due(key), debouncers) }
   claim result or every key: Key { timer(debouncers, key) is none }
   claim never allocates
 
@@ -57,16 +75,7 @@ pub fn settle(
     }
 
     invariant every key: Key {
-      if key.row < row {
-        is_debounced(
-          timer(old debouncers, key),
-          has_changed(seen, reporter.down, stuck_keys, off, key),
-          scan,
-          delay,
-          reporter.is_due(key),
-          timer(debouncers, key),
-        )
-      }
+      if key.row < row { settling.debounces(key, reporter.is_due(key), debouncers) }
     }
 
     invariant waiting != 0 or every done in 0..row { debouncers[done].waiting == 0 }
