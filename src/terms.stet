@@ -7,13 +7,14 @@ part of keymatrix
 // time that its release arrives.
 spec fn Scanner.may_give(self, before: Scanner, event: Event?) -> Bool {
   reporter.is_step(before.reporter.down, event, @reporter.down) and match event {
-    some(:press(key) | :repeat(key)) => detours.is_beyond_doubt(
-      @seen.layout.switches, @seen.readings, key,
-    ) and not (@is_off(key) or before.is_stuck(key))
-    some(:release(key)) => (not @seen.reads_closed(key)
-        or before.is_releasing_all
-        or @is_stuck(key))
-      and not before.is_stuck(key)
+    some(:press(key) | :repeat(key)) => {
+      is_certain = detours.is_beyond_doubt(@seen.layout.switches, @seen.readings, key)
+      is_certain and not (@is_off(key) or before.is_stuck(key))
+    }
+    some(:release(key)) => {
+      has_reason = not @seen.reads_closed(key) or before.is_releasing_all or @is_stuck(key)
+      has_reason and not before.is_stuck(key)
+    }
     none => true
   }
 }
