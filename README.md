@@ -148,20 +148,21 @@ once a frame. So a stroke has to span at least two frames' scans, and the warnin
 A jammed key, or a book on the keyboard, would type for ever and keep the scanner awake. With
 `Timing { stuck_after: 2s }`, a key that's down, held back or off becomes *stuck* once it has read
 closed for 2 s, and no key has been pressed for 2 s. So Shift stays down while you type, but a key
-that you really do hold alone for that long is given up on too. A flaky jam, which now and then opens
-for the debounce time, is pressed anew each time. That can keep it and other keys from being stuck.
+that you really do hold alone for that long is given up on too. A flaky jam, which now and then
+opens for the debounce time, is pressed anew each time. That can keep it and other keys from being
+stuck.
 
 If the key was down, you get its release, and `is_stuck` turns true as you take that. It gives no
 other event until it has read open for the debounce time, and its next stroke is an ordinary one. It
 still conducts, so it can still make ghosts of other keys, which are held back as usual. On a full
 grid, two stuck keys in one row hold back every other key in their columns.
 
-Once no key is down, and just the stuck keys have read closed for `sleep_after`, the scanner *dozes*.
-It looks at the grid once each `doze_every`, and any change that it finds brings back the full rate.
-On an 8 by 16 grid, one jammed key then costs about 305,000 reads an hour, in place of 28.8 million.
-No row is driven between looks, so the jam draws no current then: each scan that leaves the scanner
-dozing ends with `Grid.drive(0)`. If you keep your own schedule, `wait` pauses until the next look,
-and `scan` takes it.
+Once no key is down, and just the stuck keys have read closed for `sleep_after`, the scanner
+*dozes*. It looks at the grid once each `doze_every`, and any change that it finds brings back the
+full rate. On an 8 by 16 grid, one jammed key then costs about 305,000 reads an hour, in place of
+28.8 million. No row is driven between looks, so the jam draws no current then: each scan that
+leaves the scanner dozing ends with `Grid.drive(0)`. If you keep your own schedule, `wait` pauses
+until the next look, and `scan` takes it.
 
 **A short stroke can be missed while it dozes.** How short depends on your pins and your timer. A
 *step* is `scan_every` or the longest time that a scan takes, whichever is longer, plus the most
